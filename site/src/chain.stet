@@ -1,0 +1,110 @@
+// The rule at the heart of the page: nothing is used until the chain has shown how to run it.
+//
+// A *code* is anything that a program can be written in, which is a language or one machine's own
+// instructions. This file knows machines and tools only as parts that make one code run.
+
+pub type Id = Int
+
+// Once every code in `needs` can run, this part makes the code `gives` run too. A working machine
+// is a part that needs nothing.
+pub data Part { id: Id, gives: Id, needs: List<Id> }
+
+// Parts in an order in which they can be started. `places` says which step gives each code.
+pub type Chain { pub readonly steps: List<Part>, pub readonly places: Map<Id, Size> }
+  // All that a step needs was given by an earlier step.
+  claim is_in_order(@steps)
+  claim every code, at in @places { at < @steps.size and @steps[at].gives == code }
+  claim every at in 0..@steps.size { @places.get(@steps[at].gives) == at }
+
+pub spec fn is_in_order(steps: [Part]) -> Bool {
+  every at in 0..steps.size {
+    every need in steps[at].needs {
+      any earlier in 0..at { steps[earlier].gives == need }
+    }
+  }
+}
+
+// Whether `steps` is a way to run the code with nothing but `parts`.
+pub spec fn is_way(steps: [Part], parts: [Part], code: Id) -> Bool {
+  is_in_order(steps)
+    and (every step in steps { parts.has(step) })
+    and (any step in steps { step.gives == code })
+}
+
+// What "runnable" means in every claim. It says nothing of how a way is found.
+pub spec fn can_run(parts: [Part], code: Id) -> Bool {
+  any steps: List<Part> { is_way(steps, parts, code) }
+}
+
+fn Chain.new() -> Chain { Chain { steps: [], places: Map() } }
+
+pub fn Chain.runs(self, code: Id) -> Bool { @places.has(code) }
+
+pub fn Chain.runs_all(self, codes: [Id]) -> Bool { codes.all(code => @runs(code)) }
+
+fn Chain.add(edit self, part: Part) {
+  proved require @runs_all(part.needs) and not @runs(part.gives)
+
+  @places[part.gives] = @steps.size
+  @steps.push(part)
+}
+
+// Starts all that can be started. It goes in rounds, so each code is reached by the lowest stack of
+// parts that there is, and by the first of them in `parts` if several tie.
+pub fn assemble(parts: [Part]) -> Chain {
+  claim every step in result.steps { parts.has(step) }
+  claim every code: Id { result.runs(code) == can_run(parts, code) }
+
+  var chain = Chain()
+  loop {
+    invariant every step in chain.steps { parts.has(step) }
+
+    ready = parts.filter(part => not chain.runs(part.gives) and chain.runs_all(part.needs))
+    if ready.is_empty() { break }
+
+    for part in ready {
+      invariant every step in chain.steps { parts.has(step) }
+
+      if not chain.runs(part.gives) { chain.add(part) }
+    }
+  }
+
+  prove every code: Id { chain.runs(code) == can_run(parts, code) } by {
+    finds_all(chain, parts, code)
+  }
+
+  chain
+}
+
+// No part that could be started would add anything to the chain.
+spec fn is_finished(chain: Chain, parts: [Part]) -> Bool {
+  every part in parts {
+    if chain.runs_all(part.needs) { chain.runs(part.gives) }
+  }
+}
+
+proof fn finds_all(chain: Chain, parts: [Part], code: Id) {
+  require is_finished(chain, parts) and every step in chain.steps { parts.has(step) }
+  claim chain.runs(code) == can_run(parts, code)
+
+  prove if chain.runs(code) { is_way(chain.steps, parts, code) }
+  prove every steps: List<Part> {
+    if is_way(steps, parts, code) { chain.runs(code) }
+  } by {
+    if is_way(steps, parts, code) { keeps_up(chain, parts, steps, steps.size) }
+  }
+}
+
+// A finished chain runs whatever the first `count` steps of any other way would, by induction.
+proof fn keeps_up(chain: Chain, parts: [Part], steps: [Part], count: Size) {
+  require is_finished(chain, parts) and count <= steps.size
+  require is_in_order(steps) and every step in steps { parts.has(step) }
+  claim every at in 0..count { chain.runs(steps[at].gives) }
+
+  if count > 0 { keeps_up(chain, parts, steps, count - 1) }
+}
+
+// No chain has a step that needs the very code that it gives.
+pub proof fn nothing_starts_itself(chain: Chain) {
+  claim every step in chain.steps { not step.needs.has(step.gives) }
+}
