@@ -76,6 +76,52 @@ pub fn assemble(parts: [Part]) -> Chain {
   chain
 }
 
+// The same chain without the steps that the goals can do without.
+pub fn Chain.only_for(self, goals: [Id]) -> Chain {
+  claim every step in result.steps { @steps.has(step) }
+  claim every goal in goals { result.runs(goal) == @runs(goal) }
+
+  wanted = @codes_behind(goals)
+  var shorter = Chain()
+  for at, step in @steps {
+    invariant every kept in shorter.steps { @steps.has(kept) }
+    invariant every code: Id {
+      shorter.runs(code) == (wanted.has(code) and @places.get(code) is some(place) and place < at)
+    }
+
+    if wanted.has(step.gives) { shorter.add(step) }
+  }
+
+  shorter
+}
+
+// The goals, what their steps need, what those steps need, and so on.
+fn Chain.codes_behind(self, goals: [Id]) -> Set<Id> {
+  claim every goal in goals { result.has(goal) }
+  claim every step in @steps { has_needs_of(result, step) }
+
+  var wanted = Set.of(goals)
+  for at, step in reverse @steps {
+    invariant every goal in goals { wanted.has(goal) }
+    invariant every later in at..@steps.size { has_needs_of(wanted, @steps[later]) }
+
+    if wanted.has(step.gives) {
+      for need in step.needs {
+        invariant every later in at + 1..@steps.size { has_needs_of(wanted, @steps[later]) }
+
+        prove @places.get(need) is some(place) and place < at
+        wanted.add(need)
+      }
+    }
+  }
+
+  wanted
+}
+
+spec fn has_needs_of(wanted: Set<Id>, step: Part) -> Bool {
+  not wanted.has(step.gives) or every need in step.needs { wanted.has(need) }
+}
+
 // No part that could be started would add anything to the chain.
 spec fn is_finished(chain: Chain, parts: [Part]) -> Bool {
   every part in parts {

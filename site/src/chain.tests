@@ -31,3 +31,13 @@ test "the lower of two stacks is chosen" {
   direct = Part { id: 12, gives: 3, needs: [1] }
   expect started([machine, middle, roundabout, direct]) == [1, 10, 12]
 }
+
+test "a chain is cut down to the steps that its goals need" {
+  emulator = Part { id: 10, gives: 2, needs: [1] }
+  bystander = Part { id: 11, gives: 3, needs: [1] }
+  translator = Part { id: 12, gives: 4, needs: [1, 2] }
+  chain = assemble([machine, emulator, bystander, translator])
+  expect chain.only_for([4]).steps == [machine, emulator, translator]
+  expect chain.only_for([3, 9]).steps == [machine, bystander]
+  expect chain.only_for([]).steps.is_empty()
+}
