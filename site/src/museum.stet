@@ -1,0 +1,92 @@
+// The catalogue, and the ways to change it.
+import json { Json }
+import ./chain { Id, Part }
+import ./item { Item, Kind }
+
+// Every score is worked out again after each change. This limit keeps that quick, and stops a huge
+// file from hanging the page.
+pub const max_items = 500
+
+pub type Museum { pub readonly items: List<Item> } where items.size <= max_items
+  // No two items share an id, and no entry refers to a language or machine that isn't listed.
+  claim every later in 0..@items.size {
+    every earlier in 0..later { @items[earlier].id != @items[later].id }
+  }
+  claim every entry in @items { fits(entry, @items) }
+
+pub Museum is Json
+
+pub type Refusal = broken_reference | changed_kind | still_mentioned | full
+
+fn has_code(items: [Item], id: Id) -> Bool {
+  items.any(entry => entry.id == id and entry.kind().is_code())
+}
+
+fn has_machine(items: [Item], id: Id) -> Bool {
+  items.any(entry => entry.id == id and entry.kind() == :machine)
+}
+
+fn fits(entry: Item, items: [Item]) -> Bool {
+  match entry.role {
+    :exhibit(exhibit) => has_code(items, exhibit.written_in)
+    :translator(tool) =>
+      has_code(items, tool.from) and has_code(items, tool.to) and has_code(items, tool.written_in)
+    :emulator(tool) => has_machine(items, tool.imitates) and has_code(items, tool.written_in)
+    :language | :machine => true
+  }
+}
+
+pub fn Museum.new() -> Museum { Museum { items: [] } }
+
+pub fn Museum.get(self, id: Id) -> Item? { @items.first_where(entry => entry.id == id) }
+
+// For an id that came from this museum.
+pub fn Museum.item(self, id: Id) -> Item { @get(id) else panic("no item has the id {id}") }
+
+pub fn Museum.of_kind(self, kind: Kind) -> List<Item> {
+  @items.filter(entry => entry.kind() == kind)
+}
+
+pub fn Museum.lost_tools(self) -> List<Item> { @items.filter(entry => entry.is_lost_tool()) }
+
+pub fn Museum.unused_id(self) -> Id {
+  used = Set.of(@items.map(entry => entry.id))
+  var id = 1
+  while used.has(id) { id += 1 }
+  id
+}
+
+// The working machines and the surviving tools, along with the lost ones whose ids are in `found`.
+pub fn Museum.parts(self, found: [Id] = []) -> List<Part> {
+  claim every part: Part {
+    result.has(part) == any entry in @items {
+      (not entry.is_lost or found.has(entry.id)) and entry.part() == part
+    }
+  }
+
+  @items.filter(entry => not entry.is_lost or found.has(entry.id)).filter_map(entry => entry.part())
+}
+
+// Adds an item, or replaces the one that has its id.
+pub fn Museum.put(edit self, entry: Item) {
+  claim if fails { identical(self, old self) } else { @items.has(entry) }
+  claim every other in old @items { other.id == entry.id or @items.has(other) }
+
+  if not fits(entry, @items) { fail Refusal.broken_reference }
+  at = @items.find_where(other => other.id == entry.id) else {
+    if @items.size == max_items { fail Refusal.full }
+    return @items.push(entry)
+  }
+
+  if @items[at].kind() != entry.kind() { fail Refusal.changed_kind }
+  @items[at] = entry
+}
+
+pub fn Museum.remove(edit self, id: Id) {
+  claim fails == any other in old @items { other.mentions(id) }
+  claim if fails { identical(self, old self) }
+  claim if succeeds { @items == (old @items).filter(other => other.id != id) }
+
+  if @items.any(other => other.mentions(id)) { fail Refusal.still_mentioned }
+  @items.retain(other => other.id != id)
+}

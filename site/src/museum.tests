@@ -1,0 +1,50 @@
+import ./item { Emulator, Exhibit }
+
+const quill = Item { id: 1, name: "Quill", role: :language }
+const almanac = Item { id: 2, name: "Almanac", role: :exhibit(Exhibit { written_in: 1 }) }
+
+fn small() -> Museum {
+  var museum = Museum()
+  museum.put(quill)
+  museum.put(almanac)
+  museum
+}
+
+test "an entry can only refer to a listed code" {
+  var museum = small()
+  in_nothing = Item { id: 3, name: "Orphan", role: :exhibit(Exhibit { written_in: 9 }) }
+  in_an_exhibit = Item { ..in_nothing, role: :exhibit(Exhibit { written_in: 2 }) }
+  of_a_language = Item { ..in_nothing, role: :emulator(Emulator { imitates: 1, written_in: 1 }) }
+  expect museum.put(in_nothing) fails Refusal.broken_reference
+  expect museum.put(in_an_exhibit) fails Refusal.broken_reference
+  expect museum.put(of_a_language) fails Refusal.broken_reference
+}
+
+test "an item is replaced where it stands, and keeps its kind" {
+  var museum = small()
+  museum.put(Item { ..quill, name: "Quill 2" })
+  expect museum.items.map(entry => entry.name) == ["Quill 2", "Almanac"]
+  expect museum.put(Item { ..quill, role: :machine }) fails Refusal.changed_kind
+}
+
+test "a language stays until nothing is written in it" {
+  var museum = small()
+  expect museum.remove(1) fails Refusal.still_mentioned
+  museum.remove(2)
+  museum.remove(1)
+  expect museum.items.is_empty()
+}
+
+test "a saved museum reads back, unless it has been damaged" {
+  text = json.encode(small())
+  expect json.try_decode<Museum>(text) == small()
+  expect json.try_decode<Museum>(text.replace(`"written_in":1`, `"written_in":7`)) is none
+  expect json.try_decode<Museum>(text.replace(`"id":2`, `"id":1`)) is none
+}
+
+test "a full museum takes no new item, though its own can still change" {
+  var museum = Museum()
+  for id in 1..=max_items { museum.put(Item { ..quill, id }) }
+  expect museum.put(Item { ..quill, id: museum.unused_id() }) fails Refusal.full
+  museum.put(Item { ..quill, name: "Quill 2" })
+}
