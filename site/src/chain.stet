@@ -154,3 +154,12 @@ proof fn keeps_up(chain: Chain, parts: [Part], steps: [Part], count: Size) {
 pub proof fn nothing_starts_itself(chain: Chain) {
   claim every step in chain.steps { not step.needs.has(step.gives) }
 }
+
+// So whatever a chain runs could be run without any part that needs its own code.
+pub proof fn needing_itself_is_no_help(chain: Chain, others: [Part], code: Id) {
+  require every step in chain.steps { others.has(step) or step.needs.has(step.gives) }
+  claim if chain.runs(code) { can_run(others, code) }
+
+  nothing_starts_itself(chain)
+  prove if chain.runs(code) { is_way(chain.steps, others, code) }
+}
