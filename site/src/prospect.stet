@@ -1,0 +1,66 @@
+// What would have to be found before some codes could all be run.
+import ./chain { Id, assemble, can_run }
+import ./museum { Museum }
+
+// The ids are those of lost tools.
+pub type Prospect =
+  | runs_today
+  | any_of(List<Id>)  // Each of these is enough by itself.
+  | all_of(List<Id>)  // No one tool is enough, but these are together.
+  | out_of_reach
+
+spec fn would_run(museum: Museum, found: [Id], goals: [Id]) -> Bool {
+  every goal in goals { can_run(museum.parts(found: found), goal) }
+}
+
+fn is_enough(museum: Museum, found: [Id], goals: [Id]) -> Bool {
+  claim result == would_run(museum, found, goals)
+
+  assemble(museum.parts(found: found)).runs_all(goals)
+}
+
+pub fn find(museum: Museum, goals: [Id]) -> Prospect {
+  spec everything = museum.lost_tools().map(tool => tool.id)
+  claim (result is :runs_today) == would_run(museum, [], goals)
+  claim if result is :any_of(tools) {
+    not tools.is_empty() and tools == everything.filter(id => would_run(museum, [id], goals))
+  }
+
+  claim if result is :all_of(tools) {
+    would_run(museum, tools, goals)
+      and every id in everything { not would_run(museum, [id], goals) }
+  }
+
+  claim if result is :out_of_reach { not would_run(museum, everything, goals) }
+
+  if is_enough(museum, [], goals) { return :runs_today }
+
+  lost = museum.lost_tools().map(tool => tool.id)
+  if not is_enough(museum, lost, goals) { return :out_of_reach }
+
+  singles = lost.filter(id => is_enough(museum, [id], goals))
+  if singles.is_empty() { :all_of(without_spares(museum, lost, goals)) } else { :any_of(singles) }
+}
+
+// Leaves out each tool that the rest can do without. A different choice might need fewer.
+fn without_spares(museum: Museum, tools: [Id], goals: [Id]) -> List<Id> {
+  proved require would_run(museum, tools, goals)
+  claim would_run(museum, result, goals)
+
+  var kept: List<Id> = tools
+  for spare in tools {
+    fewer = kept.filter(id => id != spare)
+    if is_enough(museum, fewer, goals) { kept = fewer }
+  }
+
+  kept
+}
+
+// Each set of finds that's worth drawing a chain for.
+pub fn Prospect.rescues(self) -> List<List<Id>> {
+  match self {
+    :any_of(tools) => tools.map(id => [id])
+    :all_of(tools) => [tools]
+    :runs_today | :out_of_reach => []
+  }
+}
