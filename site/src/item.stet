@@ -10,8 +10,24 @@ pub table Kind | label: Str   | with_article: Str {
   emulator     | "Emulator"   | "an emulator"
 }
 
+// The picture on an exhibit's screen.
+pub type Emblem =
+  | prompt
+  | flame
+  | waves
+  | fish
+  | book
+  | planet
+  | weave
+  | heart
+  | music
+  | eye
+  | flower
+  | anchor
+  | crown
+
 // Every id in these three is a code's: a language's, or a machine's for its own instructions.
-pub data Exhibit { written_in: Id }
+pub data Exhibit { written_in: Id, emblem: Emblem = :prompt }
 pub data Translator { from: Id, to: Id, written_in: Id }
 pub data Emulator { imitates: Id, written_in: Id }
 

@@ -27,29 +27,29 @@
    "note": "One of two languages by twin sisters, who each wrote the other's translator."},
   {"id": 14, "name": "Pollux", "role": {"kind": "language"},
    "note": "The other twin's language."},
-  {"id": 15, "name": "Moth & Candle", "role": {"kind": "exhibit", "written_in": 8},
+  {"id": 15, "name": "Moth & Candle", "role": {"kind": "exhibit", "written_in": 8, "emblem": "flame"},
    "note": "A game in which you are the moth. The source text was found lining a drawer."},
-  {"id": 16, "name": "Tide Tables", "role": {"kind": "exhibit", "written_in": 7},
+  {"id": 16, "name": "Tide Tables", "role": {"kind": "exhibit", "written_in": 7, "emblem": "waves"},
    "note": "Predicted forty years of high water, and was wrong twice."},
-  {"id": 17, "name": "Pocket Pond", "role": {"kind": "exhibit", "written_in": 2},
+  {"id": 17, "name": "Pocket Pond", "role": {"kind": "exhibit", "written_in": 2, "emblem": "fish"},
    "note": "Three fish, who had to be fed between stations."},
-  {"id": 18, "name": "Visitors' Book", "role": {"kind": "exhibit", "written_in": 6},
+  {"id": 18, "name": "Visitors' Book", "role": {"kind": "exhibit", "written_in": 6, "emblem": "book"},
    "note": "The museum's own first program."},
-  {"id": 19, "name": "Star Almanac", "role": {"kind": "exhibit", "written_in": 4},
+  {"id": 19, "name": "Star Almanac", "role": {"kind": "exhibit", "written_in": 4, "emblem": "planet"},
    "note": "Nine reels of tape that say where the planets will be."},
-  {"id": 20, "name": "Tartan Maker", "role": {"kind": "exhibit", "written_in": 9},
+  {"id": 20, "name": "Tartan Maker", "role": {"kind": "exhibit", "written_in": 9, "emblem": "weave"},
    "note": "Invented a tartan for any surname that it was given."},
-  {"id": 21, "name": "Love Letters", "role": {"kind": "exhibit", "written_in": 9},
+  {"id": 21, "name": "Love Letters", "role": {"kind": "exhibit", "written_in": 9, "emblem": "heart"},
    "note": "Wrote a different one each morning, and signed them all."},
-  {"id": 22, "name": "Evensong", "role": {"kind": "exhibit", "written_in": 10},
+  {"id": 22, "name": "Evensong", "role": {"kind": "exhibit", "written_in": 10, "emblem": "music"},
    "note": "The first hymn that a computer composed. Nobody living has heard it."},
-  {"id": 23, "name": "The Oracle", "role": {"kind": "exhibit", "written_in": 11},
+  {"id": 23, "name": "The Oracle", "role": {"kind": "exhibit", "written_in": 11, "emblem": "eye"},
    "note": "Answered every question with a better one."},
-  {"id": 24, "name": "Endless Garden", "role": {"kind": "exhibit", "written_in": 11},
+  {"id": 24, "name": "Endless Garden", "role": {"kind": "exhibit", "written_in": 11, "emblem": "flower"},
    "note": "Grew one new flower a day, until the power was cut."},
-  {"id": 25, "name": "Harbor Payroll", "role": {"kind": "exhibit", "written_in": 12},
+  {"id": 25, "name": "Harbor Payroll", "role": {"kind": "exhibit", "written_in": 12, "emblem": "anchor"},
    "note": "Paid six hundred dockers, and one cat."},
-  {"id": 26, "name": "Mirror Chess", "role": {"kind": "exhibit", "written_in": 13},
+  {"id": 26, "name": "Mirror Chess", "role": {"kind": "exhibit", "written_in": 13, "emblem": "crown"},
    "note": "Played against itself for a year, and drew."},
   {"id": 27, "name": "Slatemill", "role": {"kind": "translator", "from": 6, "to": 1, "written_in": 1},
    "note": "Came with the Lantern, and has never needed mending."},

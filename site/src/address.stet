@@ -1,0 +1,19 @@
+// What's centered is kept in the address, so that Back retraces a visitor's steps.
+import router
+import ./chain { Id }
+import ./collection
+import ./item { Item }
+
+pub live centered = named_item()
+
+// If the address names nothing that's listed, the first exhibit or item stands in.
+fn named_item() -> Item? {
+  if number("item") is some(id) and collection.current.get(id) is some(found) { return found }
+  collection.exhibits.first() else try collection.current.items.first()
+}
+
+fn number(name: Str) -> Int? { (try router.query(name)).to_int() }
+
+pub fn is_centered(id: Id) -> Bool { @centered?.id == id }
+
+pub fn of(id: Id) -> Href { "?item={id}" }
