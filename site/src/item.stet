@@ -90,6 +90,9 @@ pub fn Item.needs(self) -> List<Id> {
   [written_in]
 }
 
+// The codes that a chain for this item has to reach.
+pub fn Item.goals(self) -> List<Id> { if @kind().is_code() { [@id] } else { @needs() } }
+
 pub fn Item.part(self) -> Part? { Part { id: @id, gives: try @gives(), needs: @needs() } }
 
 // Whether this is a tool that's written in the very code that it's meant to run.

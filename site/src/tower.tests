@@ -1,0 +1,92 @@
+import ./helpers { Code, Sketch, museum_of, named }
+import ./item { Translator }
+import ./sample
+
+// Lists a tower's rows from the top down.
+fn picture(name: Str, found: [Str] = []) -> List<Text> {
+  museum = sample.collection()
+  built = build(museum, named(museum, name), found.map(tool => named(museum, tool).id))
+  var rows = List.filled(built.rows(), List<Text>())
+  for block in built.blocks {
+    rows[block.row].push(match block.piece {
+      :item(id) => museum.item(id).name
+      :repeat(id) => "{museum.item(id).name} again"
+      :any_program => "any program"
+      :gap(gap) => gap.name
+    })
+  }
+
+  rows.reversed().map(row => row.join(", "))
+}
+
+expect picture("Moth & Candle") == [
+  "Moth & Candle",
+  "Aesop",
+  "Quillpress",
+  "Paper Heron",
+  "Birdcage, Slatemill, Slatemill",
+  "Lantern 9",
+]
+
+expect picture("Wren") == ["any program", "Birdcage", "Lantern 9"]
+expect picture("Orrery") == ["any program", "unserved"]
+expect picture("Star Almanac") == ["Star Almanac", "unserved"]
+
+expect picture("Star Almanac", found: ["Clockwork Ghost"])
+  == ["Star Almanac", "Clockwork Ghost", "Paper Heron", "Slatemill", "Lantern 9"]
+
+expect picture("Ouroboros") == ["Ouroboros", "Paper Heron", "Slatemill", "circular, Lantern 9"]
+
+expect picture("Mirror Chess")
+  == ["Mirror Chess", "Elder Twin", "Younger Twin", "Slatemill, Slatemill", "circular, Lantern 9"]
+
+fn check_tower(museum: Museum, subject: Item, found: [Id]) {
+  built = build(museum, subject, found)
+  expect built.gaps().is_empty() == (built.steps is not none)
+  for step in 1..=built.step_count() {
+    expect built.blocks.any(block => built.step_of(block) == step)
+  }
+
+  for block in built.blocks {
+    if block.piece is :item(id) {
+      expect block.feet.map(foot => foot.code) == museum.item(id).needs()
+      expect id == subject.id or found.has(id) or not museum.item(id).is_lost
+    }
+
+    for foot in block.feet {
+      under = built.blocks.filter(other => other.row == foot.row and other.sockets.has(foot.x))
+      expect under.size == 1 and under[0].gives == foot.code and under[0].row < block.row
+      expect under[0].is_ready or not block.is_ready
+      if built.step_of(block) is some(step) {
+        expect built.step_of(under[0]) is some(earlier) and earlier < step
+      }
+    }
+  }
+}
+
+test "every foot stands on an earlier block that gives its code" (
+  sketches: List<Sketch>,
+  code: Code,
+) {
+  museum = museum_of(sketches)
+  for subject in [museum.item(code), museum.items[museum.items.size - 1]] {
+    check_tower(museum, subject, [])
+    check_tower(museum, subject, museum.lost_tools().map(tool => tool.id))
+  }
+}
+
+test "a tower stays small when each translator needs the two before it" {
+  var museum = Museum()
+  for _ in 1..=2 { helpers.add(edit museum, :machine, false) }
+  for _ in 3..=40 { helpers.add(edit museum, :language, false) }
+  for from in 3..=40 {
+    helpers.add(
+      edit museum,
+      :translator(Translator { from, to: from - 1, written_in: from - 2 }),
+      false,
+    )
+  }
+
+  check_tower(museum, museum.item(40), [])
+  expect build(museum, museum.item(40), []).columns == 39
+}
