@@ -1,8 +1,10 @@
 import icons { Icon }
 import site
 import widgets/tooltips
+import ./address
 import ./gallery { Gallery }
 import ./wanted { MostWanted }
+import ./workbench { Workbench }
 
 const config = site.Config { base: "./" }
 
@@ -13,7 +15,7 @@ view Page() {
     </header>
     <Gallery/>
     <main class="explorer">
-      <div></div>
+      if address.centered is some(subject) { <Workbench key={subject.id} subject={subject}/> }
       <MostWanted/>
     </main>
     <tooltips.Tooltips/>

@@ -91,7 +91,9 @@ pub fn Item.needs(self) -> List<Id> {
 }
 
 // The codes that a chain for this item has to reach.
-pub fn Item.goals(self) -> List<Id> { if @kind().is_code() { [@id] } else { @needs() } }
+pub fn Item.goals(self) -> List<Id> {
+  if @kind().is_code() { [@id] } else { @needs() }
+}
 
 pub fn Item.part(self) -> Part? { Part { id: @id, gives: try @gives(), needs: @needs() } }
 

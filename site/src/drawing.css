@@ -1,0 +1,44 @@
+.drawing {
+  --ink: #26221c;
+  overflow: hidden;
+  border: 1px solid var(--border);
+  border-radius: var(--radius);
+}
+
+svg { display: block; width: 100%; background: radial-gradient(var(--border) 1px, #0000 1.3px) 0 0 / 18px 18px, var(--card) }
+text { fill: var(--words); text-anchor: middle }
+
+.floor { fill: light-dark(#e4dcc9, #35312a) }
+
+.block { --words: var(--ink); text-decoration: none; outline: none }
+.body { fill: oklch(.87 .085 var(--hue)) }
+.band { fill: oklch(.76 .12 var(--hue)) }
+.edge { fill: none; stroke: var(--ink); stroke-width: 1.4; stroke-linejoin: round }
+.block:hover .edge { stroke-width: 2.6 }
+.block:focus-visible .edge { stroke: var(--ring); stroke-width: 4 }
+
+.title { font-size: 16px; font-weight: 700 }
+.detail { font-size: 13px }
+.foot { fill: var(--ink); font-size: 12.5px }
+
+circle { fill: #fffdf7; stroke: var(--ink) }
+.step { fill: var(--ink); font-size: 12px; font-weight: 700 }
+.tag { fill: var(--amber) }
+.tag-words { fill: var(--ink); font-size: 10px; font-weight: 700; letter-spacing: .08em }
+
+.stuck .body { fill: oklch(.88 .025 var(--hue)) }
+
+/* The subject looks like a screen in the gallery, lit or dark. */
+.subject { --words: var(--phosphor) }
+.subject .body { fill: #123423 }
+.subject .edge { stroke: light-dark(var(--ink), #8a8475) }
+.subject.stuck { --words: #d9d4c7 }
+.subject.stuck .body { fill: #34322e }
+
+.block:is(.lost, .gap) { --words: var(--foreground) }
+.block:is(.lost, .gap) .edge { stroke-dasharray: 6 4 }
+.block.lost .body { fill: var(--warning-soft) }
+.block.lost .edge { stroke: var(--warning) }
+.block.gap { --words: var(--destructive) }
+.block.gap .body { fill: var(--destructive-soft) }
+.block.gap .edge { stroke: var(--destructive) }

@@ -1,0 +1,86 @@
+// Draws a tower.
+import extra/zoomable { Zoomable }
+import ./address
+import ./captions
+import ./chain { Id }
+import ./collection
+import ./shapes { fitted }
+import ./tower { Block, Foot, Tower, column_width }
+
+const margin = 22
+
+// A small tower is given this much room anyway, so that its blocks aren't blown up to fill the
+// frame.
+const least_columns = 3
+const least_rows = 4
+
+pub view Drawing(built: Tower) {
+  top = shapes.top(max(built.rows(), least_rows) - 1) - margin
+  height = shapes.floor_height + 2 * margin - top
+
+  // A very tall tower shrinks, so that its frame is never taller than it's wide.
+  width = max(max(built.columns, least_columns) * column_width + 2 * margin, height)
+  left = (built.columns * column_width - width) / 2
+
+  <div class="drawing">
+    <Zoomable label="The chain, as blocks">
+      <svg viewBox="{left} {top} {width} {height}">
+        <rect class="floor" x={left} y={shapes.floor_height + 1} width={width} height={2 * margin}/>
+        for at, block in built.blocks key at {
+          <BlockShape block={block} step={built.step_of(block)}/>
+        }
+      </svg>
+    </Zoomable>
+  </div>
+}
+
+// The item that a click on a block centers.
+fn target(block: Block) -> Id {
+  match block.piece {
+    :item(id) | :repeat(id) => id
+    :any_program | :gap(_) => block.gives else block.feet[0].code
+  }
+}
+
+view BlockShape(block: Block, step: Int?) {
+  caption = captions.of_block(collection.current, block)
+  is_lost = collection.current.item(target(block)).is_lost_tool()
+  (left, right) = shapes.sides(block)
+  (middle, top) = ((left + right) / 2, shapes.top(block.row))
+
+  // Outside a <g>, the link would be made as an HTML element, which an <svg> doesn't show.
+  <g>
+    <a
+      class="block"
+      class.subject={block.gives is none}
+      class.gap={block.piece is :gap(_)}
+      class.lost={is_lost}
+      class.stuck={not block.is_ready}
+      style.--hue="{shapes.hue(block.gives else 0)}"
+      href={address.of(target(block))}
+    >
+      <path class="body" d={shapes.outline(block)}/>
+      <text class="title" x={middle} y={top + 33}>{fitted(caption.title, 18)}</text>
+      <text class="detail" x={middle} y={top + 49}>{fitted(caption.detail, 28)}</text>
+      for at, foot in block.feet key at {
+        <FootBand foot={foot} label={captions.of_foot(collection.current, at, foot.code)}/>
+      }
+      <path class="edge" d={shapes.outline(block)}/>
+      if step is some(number) {
+        <circle cx={left + 15} cy={top + 15} r="10"/>
+        <text class="step" x={left + 15} y={top + 19}>"{number}"</text>
+      }
+      if is_lost {
+        <rect class="tag" x={right - 48} y={top + 4} width="44" height="15" rx="3"/>
+        <text class="tag-words" x={right - 26} y={top + 15}>"LOST"</text>
+      }
+    </a>
+  </g>
+}
+
+view FootBand(foot: Foot, label: Str) {
+  <g style.--hue="{shapes.hue(foot.code)}">
+    <path class="band" d={shapes.band(foot)}/>
+    <text class="foot" x={foot.x} y={shapes.sole(foot) - 6}>{fitted(label, 29)}</text>
+  </g>
+}
