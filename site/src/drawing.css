@@ -42,3 +42,12 @@ circle { fill: #fffdf7; stroke: var(--ink) }
 .block.gap { --words: var(--destructive) }
 .block.gap .body { fill: var(--destructive-soft) }
 .block.gap .edge { stroke: var(--destructive) }
+
+/* A block whose step hasn't come yet hovers faintly, and then drops into place. */
+.block.ahead { opacity: .1; translate: 0 -18px }
+
+@media (prefers-reduced-motion: no-preference) {
+  .block { transition: opacity .3s, translate .3s ease-in; animation: drop .3s min(var(--row) * 80ms, 1s) ease-in backwards }
+}
+
+@keyframes drop { from { opacity: 0; translate: 0 -18px } }

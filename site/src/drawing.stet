@@ -14,7 +14,8 @@ const margin = 22
 const least_columns = 3
 const least_rows = 4
 
-pub view Drawing(built: Tower) {
+// The blocks that come after step `reached` are only hinted at.
+pub view Drawing(built: Tower, reached: Int?) {
   top = shapes.top(max(built.rows(), least_rows) - 1) - margin
   height = shapes.floor_height + 2 * margin - top
 
@@ -27,7 +28,7 @@ pub view Drawing(built: Tower) {
       <svg viewBox="{left} {top} {width} {height}">
         <rect class="floor" x={left} y={shapes.floor_height + 1} width={width} height={2 * margin}/>
         for at, block in built.blocks key at {
-          <BlockShape block={block} step={built.step_of(block)}/>
+          <BlockShape block={block} step={built.step_of(block)} reached={reached}/>
         }
       </svg>
     </Zoomable>
@@ -42,7 +43,7 @@ fn target(block: Block) -> Id {
   }
 }
 
-view BlockShape(block: Block, step: Int?) {
+view BlockShape(block: Block, step: Int?, reached: Int?) {
   caption = captions.of_block(collection.current, block)
   is_lost = collection.current.item(target(block)).is_lost_tool()
   (left, right) = shapes.sides(block)
@@ -56,6 +57,8 @@ view BlockShape(block: Block, step: Int?) {
       class.gap={block.piece is :gap(_)}
       class.lost={is_lost}
       class.stuck={not block.is_ready}
+      class.ahead={step is some(own) and reached is some(last) and own > last}
+      style.--row="{block.row}"
       style.--hue="{shapes.hue(block.gives else 0)}"
       href={address.of(target(block))}
     >

@@ -1,4 +1,4 @@
-import test_tabs { css, open_tab }
+import test_tabs { css, open_tab, wait }
 
 with test_tabs
 
@@ -31,4 +31,58 @@ test "a click on a block centers its item, and Back returns" {
   expect tab.texts(css(".block .title")) == ["Lantern 9", "Birdcage"]
   tab.back()
   expect tab.texts(css(".subject .title")) == ["Moth & Candle"]
+}
+
+test "each step cites the earlier ones that it rests on" {
+  tab = open_tab("/")
+  expect tab.texts(css(".steps strong")) == [
+    "Switch on the Lantern 9", "Start Slatemill", "Start Birdcage", "Start Paper Heron",
+    "Start Quillpress", "Start Aesop", "Run Moth & Candle",
+  ]
+  expect tab.texts(css(".steps small"))[3..] == [
+    "It's written in Slate (step 2), and imitates the Heron II.",
+    "It's written in Slate (step 2), and turns Quill into Heron II code (step 4).",
+    "It's written in Wren code (step 3), and turns Fable into Quill (step 5).",
+    "It's written in Fable (step 6). Aesop turns it into Quill. "
+      + "Quillpress turns it into Heron II code. Paper Heron runs that.",
+  ]
+}
+
+test "a break is explained" {
+  tab = open_tab("/")
+  tab.click("Evensong, dark")
+  expect tab.texts(css(".breaks strong")) == ["The Orrery is gone"]
+  tab.click("Harbor Payroll, dark")
+  expect tab.texts(css(".breaks strong")) == ["Nothing reads Tally"]
+  tab.click("Mirror Chess, dark")
+  expect tab.texts(css(".breaks strong")) == ["Castor can't start itself"]
+}
+
+test "the tower is built a step at a time, from the machine up" {
+  tab = open_tab("/")
+  placed = css(".block:not(.ahead) .title")
+  tab.click("Watch it build")
+  expect tab.texts(placed) == ["Lantern 9"]
+  wait(1.5s)
+  expect tab.texts(placed) == ["Lantern 9", "Slatemill", "Slatemill"]
+  wait(9s)
+  expect tab.count(placed) == 8 and tab.is_visible("Watch it build")
+}
+
+test "picking a step stops the building there" {
+  tab = open_tab("/")
+  tab.click("Watch it build")
+  tab.click(css(".steps strong", text: "Start Quillpress"))
+  wait(20s)
+  expect tab.texts(css(".block.ahead .title")) == ["Aesop", "Moth & Candle"]
+  tab.click("Show it all")
+  expect tab.count(css(".block.ahead")) == 0
+}
+
+test "moving on in the middle of the building shows the next chain whole" {
+  tab = open_tab("/")
+  tab.click("Watch it build")
+  tab.click("Tide Tables, running")
+  wait(2s)
+  expect tab.count(css(".block.ahead")) == 0
 }
