@@ -6,6 +6,9 @@ import ./item { Item }
 
 pub live centered = named_item()
 
+// The lost tool to draw the chain with, as though it had been found.
+pub live supposed_find = number("with")
+
 // If the address names nothing that's listed, the first exhibit or item stands in.
 fn named_item() -> Item? {
   if number("item") is some(id) and collection.current.get(id) is some(found) { return found }
@@ -16,4 +19,6 @@ fn number(name: Str) -> Int? { (try router.query(name)).to_int() }
 
 pub fn is_centered(id: Id) -> Bool { @centered?.id == id }
 
-pub fn of(id: Id) -> Href { "?item={id}" }
+pub fn of(id: Id, supposing: Id? = none) -> Href {
+  if supposing is some(tool) { "?item={id}&with={tool}" } else { "?item={id}" }
+}

@@ -2,9 +2,9 @@ import icons { Icon }
 import site
 import widgets/tooltips
 import ./address
+import ./centerpiece { Centerpiece }
 import ./gallery { Gallery }
 import ./wanted { MostWanted }
-import ./workbench { Workbench }
 
 const config = site.Config { base: "./" }
 
@@ -15,7 +15,7 @@ view Page() {
     </header>
     <Gallery/>
     <main class="explorer">
-      if address.centered is some(subject) { <Workbench key={subject.id} subject={subject}/> }
+      if address.centered is some(subject) { <Centerpiece key={subject.id} subject={subject}/> }
       <MostWanted/>
     </main>
     <tooltips.Tooltips/>

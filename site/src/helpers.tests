@@ -1,6 +1,7 @@
 // Small generated museums, and other things that several files' tests use.
 import ./item { Emulator, Exhibit, Item, Role, Translator }
 import ./museum { Museum }
+import ./sample
 
 // There are few codes, so that the tools often meet. The first three are machines.
 pub type Code = Int where 1 <= it <= 6
@@ -42,3 +43,6 @@ pub fn named(museum: Museum, name: Str) -> Item {
 }
 
 pub fn names(items: [Item]) -> List<Text> { items.map(entry => entry.name) }
+
+// The address that centers one of the sample's items.
+pub fn address_of(name: Str) -> Text { "/?item={named(sample.collection(), name).id}" }

@@ -2,6 +2,7 @@
 import ./chain { Id }
 import ./item { Item }
 import ./museum { Museum }
+import ./prospect { Prospect }
 
 // A machine's instructions go by the machine's name, as in "Wren code".
 pub fn code(museum: Museum, id: Id) -> Text {
@@ -21,4 +22,33 @@ pub fn job(museum: Museum, entry: Item) -> Text {
     :emulator(tool) =>
       "Imitates the {museum.item(tool.imitates).name}, written in {code(museum, tool.written_in)}"
   }
+}
+
+// Says whether an item can be run, and if not, what it would take.
+pub fn verdict(museum: Museum, entry: Item, outlook: Prospect) -> Text {
+  today = state(museum, entry, outlook is :runs_today)
+  match outlook {
+    :runs_today => today
+    :any_of(tools) => "{today} Finding {names(museum, tools, "or")} would put that right."
+    :all_of(tools) => "{today} No single find would put that right, but {names(museum, tools, "and")} would together."
+    :out_of_reach => "{today} Finding every lost tool in the catalogue wouldn't change that."
+  }
+}
+
+fn state(museum: Museum, entry: Item, runs: Bool) -> Text {
+  can = if runs { "can" } else { "can't" }
+  match entry.kind() {
+    :exhibit => "It {can} be run today."
+    :language | :machine => "Programs in {code(museum, entry.id)} {can} be run today."
+    :translator | :emulator if not entry.is_lost => "It {can} be used today."
+    :translator | :emulator if runs => "If it turned up, it could be used at once."
+    :translator | :emulator => "Even if it turned up, it couldn't be used."
+  }
+}
+
+// As in "Aesop, Cantor or Shuttle".
+pub fn names(museum: Museum, ids: [Id], last_joint: Str) -> Text {
+  var all = ids.map(id => museum.item(id).name)
+  last = all.pop() else return ""
+  if all.is_empty() { last } else { "{all.join(", ")} {last_joint} {last}" }
 }

@@ -1,5 +1,6 @@
 // The chain for the centered item, in blocks and in words.
 import icons { Icon }
+import ./chain { Id }
 import ./collection
 import ./drawing { Drawing }
 import ./item { Item }
@@ -8,8 +9,8 @@ import ./tower { Tower }
 
 const time_for_a_step = 1.4s
 
-pub view Workbench(subject: Item) {
-  live built = tower.build(collection.current, subject, [])
+pub view Workbench(subject: Item, found: [Id] = []) {
+  live built = tower.build(collection.current, subject, found)
 
   // The step that the tower has been built up to, while someone is going through them.
   var reached: Int? = none

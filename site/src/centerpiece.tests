@@ -1,0 +1,55 @@
+import test_tabs { css, open_tab }
+import ./helpers { address_of }
+
+with test_tabs
+
+fn said_of(name: Str) -> List<Text> {
+  open_tab(address_of(name)).texts(css(".centerpiece > header .badge, .verdict"))
+}
+
+test "an exhibit says what it would take to run it" {
+  expect said_of("Tide Tables") == ["Running", "It can be run today."]
+  expect said_of("Evensong") == [
+    "Dark",
+    "It can't be run today. Finding Unraveler, Plainsong or Clockwork Ghost would put that right.",
+  ]
+  expect said_of("Harbor Payroll")[1].ends_with("but Reckoner and Sheepskin would together.")
+  expect said_of("Mirror Chess")[1].ends_with("wouldn't change that.")
+}
+
+test "so do tools, languages and machines" {
+  expect said_of("Aesop") == ["Usable", "It can be used today."]
+  expect said_of("Shuttle")
+    == ["Stranded", "It can't be used today. Finding Clockwork Ghost would put that right."]
+  expect said_of("First Egg") == ["Lost", "If it turned up, it could be used at once."]
+  expect said_of("Ouroboros II")[1].starts_with("Even if it turned up, it couldn't be used.")
+  expect said_of("Wren") == ["Gone, but its code runs", "Programs in Wren code can be run today."]
+  expect ["Lantern 9", "Orrery", "Loom"].map(name => said_of(name)[0])
+    == ["Working", "Gone", "Stranded"]
+}
+
+test "each tab draws the chain with its own find, and changes no score" {
+  tab = open_tab(address_of("Evensong"))
+  expect tab.texts(css(".block.gap .title")) == ["Orrery"]
+  for tool in ["Unraveler", "Plainsong", "Clockwork Ghost"] {
+    tab.click("With {tool}")
+    expect tab.texts(css(".block.lost .title")) == [tool] and tab.count(css(".block.gap")) == 0
+    expect tab.is_visible("Find and start {tool}")
+  }
+
+  expect tab.texts(css(".tally strong")) == ["4 of 12"]
+  tab.click("As things stand")
+  expect tab.count(css(".block.lost")) == 0
+}
+
+test "finds that only work together share a tab" {
+  tab = open_tab(address_of("Harbor Payroll"))
+  tab.click("With Reckoner and Sheepskin")
+  tab.reload()
+  expect tab.texts(css(".block.lost .title")) == ["Sheepskin", "Reckoner"]
+}
+
+test "an address that names nothing shows the first exhibit" {
+  tab = open_tab(each("/?item=999", "/?item=abc&with=-"))
+  expect tab.texts(css(".centerpiece h2")) == ["Moth & Candle"]
+}

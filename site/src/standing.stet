@@ -1,0 +1,29 @@
+// How an item stands today, in a word.
+import ./chain { Chain }
+import ./item { Item }
+
+pub table Standing | label: Str                | tone: Literal {
+  running          | "Running"                 | "success"
+  dark             | "Dark"                    | "danger"
+  usable           | "Usable"                  | "success"
+  stranded         | "Stranded"                | "danger"
+  lost             | "Lost"                    | "warning"
+  working          | "Working"                 | "success"
+  outlived         | "Gone, but its code runs" | "success"
+  gone             | "Gone"                    | "danger"
+}
+
+pub fn of(entry: Item, today: Chain) -> Standing {
+  decide(entry.kind(), entry.is_lost, today.runs_all(entry.goals()))
+}
+
+table decide(kind: item.Kind, is_lost: Bool, runs: Bool) -> Standing {
+  :exhibit                 | _     | true  => :running
+  :exhibit                 | _     | false => :dark
+  :machine                 | false | _     => :working
+  :machine                 | true  | true  => :outlived
+  :machine                 | true  | false => :gone
+  :translator or :emulator | true  | _     => :lost
+  _                        | _     | true  => :usable
+  _                        | _     | false => :stranded
+}
