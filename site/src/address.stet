@@ -22,3 +22,5 @@ pub fn is_centered(id: Id) -> Bool { @centered?.id == id }
 pub fn of(id: Id, supposing: Id? = none) -> Href {
   if supposing is some(tool) { "?item={id}&with={tool}" } else { "?item={id}" }
 }
+
+pub fn center(id: Id) { router.push(of(id)) }

@@ -49,35 +49,35 @@ view BlockShape(block: Block, step: Int?, reached: Int?) {
   (left, right) = shapes.sides(block)
   (middle, top) = ((left + right) / 2, shapes.top(block.row))
 
-  // Outside a <g>, the link would be made as an HTML element, which an <svg> doesn't show.
-  <g>
-    <a
-      class="block"
-      class.subject={block.gives is none}
-      class.gap={block.piece is :gap(_)}
-      class.lost={is_lost}
-      class.stuck={not block.is_ready}
-      class.ahead={step is some(own) and reached is some(last) and own > last}
-      style.--row="{block.row}"
-      style.--hue="{shapes.hue(block.gives else 0)}"
-      href={address.of(target(block))}
-    >
-      <path class="body" d={shapes.outline(block)}/>
-      <text class="title" x={middle} y={top + 33}>{fitted(caption.title, 18)}</text>
-      <text class="detail" x={middle} y={top + 49}>{fitted(caption.detail, 28)}</text>
-      for at, foot in block.feet key at {
-        <FootBand foot={foot} label={captions.of_foot(collection.current, at, foot.code)}/>
-      }
-      <path class="edge" d={shapes.outline(block)}/>
-      if step is some(number) {
-        <circle cx={left + 15} cy={top + 15} r="10"/>
-        <text class="step" x={left + 15} y={top + 19}>"{number}"</text>
-      }
-      if is_lost {
-        <rect class="tag" x={right - 48} y={top + 4} width="44" height="15" rx="3"/>
-        <text class="tag-words" x={right - 26} y={top + 15}>"LOST"</text>
-      }
-    </a>
+  <g
+    class="block"
+    class.subject={block.gives is none}
+    class.gap={block.piece is :gap(_)}
+    class.lost={is_lost}
+    class.stuck={not block.is_ready}
+    class.ahead={step is some(own) and reached is some(last) and own > last}
+    style.--row="{block.row}"
+    style.--hue="{shapes.hue(block.gives else 0)}"
+    role="link"
+    tabindex="0"
+    on.click={address.center(target(block))}
+    on.keydown.enter={address.center(target(block))}
+  >
+    <path class="body" d={shapes.outline(block)}/>
+    <text class="title" x={middle} y={top + 33}>{fitted(caption.title, 18)}</text>
+    <text class="detail" x={middle} y={top + 49}>{fitted(caption.detail, 28)}</text>
+    for at, foot in block.feet key at {
+      <FootBand foot={foot} label={captions.of_foot(collection.current, at, foot.code)}/>
+    }
+    <path class="edge" d={shapes.outline(block)}/>
+    if step is some(number) {
+      <circle cx={left + 15} cy={top + 15} r="10"/>
+      <text class="step" x={left + 15} y={top + 19}>"{number}"</text>
+    }
+    if is_lost {
+      <rect class="tag" x={right - 48} y={top + 4} width="44" height="15" rx="3"/>
+      <text class="tag-words" x={right - 26} y={top + 15}>"LOST"</text>
+    }
   </g>
 }
 

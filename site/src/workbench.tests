@@ -31,6 +31,8 @@ test "a click on a block centers its item, and Back returns" {
   expect tab.texts(css(".block .title")) == ["Lantern 9", "Birdcage"]
   tab.back()
   expect tab.texts(css(".subject .title")) == ["Moth & Candle"]
+  tab.press_in(css(".block:nth-of-type(1)"), "enter")
+  expect tab.texts(css(".centerpiece h2")) == ["Lantern 9"]
 }
 
 test "each step cites the earlier ones that it rests on" {
