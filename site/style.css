@@ -33,6 +33,9 @@ h3 { font-size: 1.2rem }
   padding: 1.25rem var(--margin) 4rem;
 }
 
+.item-link { display: inline-flex; align-items: center; gap: .4rem; color: inherit; font-weight: 500; text-decoration: none }
+.item-link:hover { text-decoration: underline }
+
 @media (width < 62rem) {
   .explorer { grid-template-columns: minmax(0, 1fr) }
 }

@@ -7,6 +7,7 @@ import ./collection
 import ./item { Item }
 import ./labels { StandingBadge }
 import ./prospect
+import ./relations { Relations }
 import ./symbols { ItemIcon }
 import ./wording
 import ./workbench { Workbench }
@@ -23,6 +24,7 @@ pub view Centerpiece(subject: Item) {
     } else {
       <Rescues subject={subject} rescues={@outlook.rescues()}/>
     }
+    <Relations subject={subject}/>
   </article>
 }
 

@@ -40,7 +40,7 @@ a[aria-current] { border-color: var(--amber) }
   border-width: 4px 4px 10px;
   border-radius: 11px;
   background: repeating-linear-gradient(#0000 0 2px, #0004 2px 3px) padding-box, var(--glass);
-  color: #55584f;
+  color: #6b6e64;
   transition: color .9s, background-color .9s, border-color .9s, box-shadow .9s;
 }
 .screen :global(svg) { width: 1.6rem; height: 1.6rem }
@@ -51,6 +51,7 @@ a[aria-current] { border-color: var(--amber) }
 .lit .screen { --glass: #0f3d26; border-color: #cfc6ae; color: var(--phosphor); box-shadow: 0 0 12px #5cf29a44 }
 .lit .screen::after { background: #12803f }
 .lit .screen :global(svg) { filter: drop-shadow(0 0 4px currentColor) }
+.promised .screen { --glass: #33260c; border-color: #7a6131; color: var(--amber) }
 
 @media (width < 44rem) {
   .gallery { display: block; padding: 0 }

@@ -1,9 +1,17 @@
 // A row of screens, one for each exhibit. A screen is lit if its exhibit can be run.
 import ./address
 import ./collection
+import ./impact
 import ./item { Item }
 import ./ranking
 import ./symbols { ItemIcon }
+
+// While something that's lost is centered, the screens that it would light have a glimmer.
+live promised = if address.centered is some(subject) and subject.is_lost {
+  impact.of(collection.current, subject).exhibits.map(exhibit => exhibit.id)
+} else {
+  []
+}
 
 pub view Gallery() {
   <section class="gallery" aria-label="Exhibits">
@@ -20,7 +28,7 @@ pub view Gallery() {
 view Screen(exhibit: Item) {
   live is_lit = ranking.is_running_exhibit(exhibit, collection.today)
 
-  <li class.lit={@is_lit}>
+  <li class.lit={@is_lit} class.promised={@promised.has(exhibit.id)}>
     <a
       href={address.of(exhibit.id)}
       aria-label="{exhibit.name}, {if @is_lit { "running" } else { "dark" }}"

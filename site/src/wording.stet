@@ -3,6 +3,7 @@ import ./chain { Id }
 import ./item { Item }
 import ./museum { Museum }
 import ./prospect { Prospect }
+import ./impact
 
 // A machine's instructions go by the machine's name, as in "Wren code".
 pub fn code(museum: Museum, id: Id) -> Text {
@@ -51,4 +52,16 @@ pub fn names(museum: Museum, ids: [Id], last_joint: Str) -> Text {
   var all = ids.map(id => museum.item(id).name)
   last = all.pop() else return ""
   if all.is_empty() { last } else { "{all.join(", ")} {last_joint} {last}" }
+}
+
+pub fn consequence(museum: Museum, entry: Item, effect: impact.Impact) -> Text {
+  count = effect.exhibits.size
+  exhibits = if count == 0 { "no exhibit" } else { count.with_noun("exhibit", "exhibits") }
+  match effect.question {
+    :if_found if entry.role is :machine => "A working {entry.name} would revive {exhibits}."
+    :if_found => "Finding it, and nothing else, would revive {exhibits}."
+    :if_lost => "Without it, {exhibits} would go dark."
+    :if_code_ran(id) => "Getting {code(museum, id)} to run would revive {exhibits}."
+    :if_code_stopped(id) => "If {code(museum, id)} stopped running, {exhibits} would go dark."
+  }
 }
