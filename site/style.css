@@ -23,6 +23,8 @@ h3 { font-size: 1.2rem }
 .masthead h1 { display: flex; align-items: center; gap: .6rem; margin: 0; font-size: 1.35rem; font-weight: 500 }
 .masthead h1 svg { color: var(--amber) }
 
+.actions { display: flex; align-items: center; gap: .4rem; margin-inline-start: auto }
+
 .explorer {
   display: grid;
   grid-template-columns: minmax(0, 1fr) 19rem;

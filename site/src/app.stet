@@ -1,23 +1,23 @@
-import icons { Icon }
 import site
+import widgets/toasts
 import widgets/tooltips
 import ./address
 import ./centerpiece { Centerpiece }
 import ./gallery { Gallery }
+import ./masthead { Masthead }
 import ./wanted { MostWanted }
 
 const config = site.Config { base: "./" }
 
 view Page() {
   <div class="page">
-    <header class="masthead dark">
-      <h1><Icon name={icons.blocks}/>"Getting Old Code Running"</h1>
-    </header>
+    <Masthead/>
     <Gallery/>
     <main class="explorer">
       if address.centered is some(subject) { <Centerpiece key={subject.id} subject={subject}/> }
       <MostWanted/>
     </main>
+    <toasts.ToastList/>
     <tooltips.Tooltips/>
   </div>
 }

@@ -5,3 +5,16 @@ h2 { min-width: 0; margin: 0; font-size: 2.2rem; line-height: 1.1 }
 .note { margin: .3rem 0 0; color: var(--muted-foreground); font: italic 1.15rem/1.35 var(--font-heading) }
 .verdict { margin: .5rem 0 .75rem }
 .chosen { margin: 0; padding: .75rem 0 0 }
+
+.supposing {
+  display: flex;
+  flex-wrap: wrap;
+  align-items: center;
+  justify-content: space-between;
+  gap: .4rem 1rem;
+  margin: 0 0 .75rem;
+  padding: .4rem .5rem .4rem .8rem;
+  border-radius: var(--radius);
+  background: var(--warning-soft);
+}
+.supposing button { max-width: 100%; height: auto; white-space: normal }

@@ -33,8 +33,27 @@ view Placard(subject: Item) {
     <h2>{subject.name}</h2>
     <span class="kind"><ItemIcon entry={subject}/>{subject.kind().label}</span>
     <StandingBadge entry={subject}/>
+    <div class="actions">
+      if subject.kind().can_be_lost() { <LostButton subject={subject}/> }
+    </div>
   </header>
   if not subject.note.is_blank() { <p class="note">{subject.note}</p> }
+}
+
+table lost_button_label(is_machine: Bool, is_lost: Bool) -> Str {
+  true  | true  => "Mark as working"
+  true  | false => "Mark as gone"
+  false | true  => "Mark as found"
+  false | false => "Mark as lost"
+}
+
+view LostButton(subject: Item) {
+  <button
+    class.primary={subject.is_lost}
+    on.click={collection.set_lost([subject.id], not subject.is_lost)}
+  >
+    {lost_button_label(subject.role is :machine, subject.is_lost)}
+  </button>
 }
 
 // The broken chain, and a tab for each way to mend it.
@@ -58,6 +77,14 @@ view Rescues(subject: Item, rescues: [List<Id>]) {
     }
   </tabs.Tabs>
   <tabs.Panel id="rescues" class="chosen">
+    if not @found.is_empty() {
+      <p class="supposing">
+        "This is how the chain would go. Nothing has been found yet."
+        <button class="primary small" on.click={collection.set_lost(@found, false)}>
+          "Mark {wording.names(collection.current, @found, "and")} as found"
+        </button>
+      </p>
+    }
     <Workbench key={@found.first() else 0} subject={subject} found={@found}/>
   </tabs.Panel>
 }

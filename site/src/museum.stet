@@ -82,6 +82,12 @@ pub fn Museum.put(edit self, entry: Item) {
   @items[at] = entry
 }
 
+pub fn Museum.set_lost(edit self, ids: [Id], is_lost: Bool) {
+  for edit entry in @items {
+    if ids.has(entry.id) { entry.is_lost = is_lost }
+  }
+}
+
 pub fn Museum.remove(edit self, id: Id) {
   claim fails == any other in old @items { other.mentions(id) }
   claim if fails { identical(self, old self) }

@@ -1,0 +1,66 @@
+import test_tabs { BrowserTab, css, open_tab }
+import ./helpers { address_of }
+
+with test_tabs
+
+fn tally(tab: BrowserTab) -> Text { tab.texts(css(".tally strong"))[0] }
+
+fn scores(tab: BrowserTab) -> Text { tab.texts(css(".wanted .score, .wanted strong")).join(" ") }
+
+test "a find revives as many exhibits as its score promised" {
+  (name, score) =
+    each(("Clockwork Ghost", 4), ("Unraveler", 3), ("First Egg", 2), ("Ouroboros II", 0))
+  tab = open_tab(address_of(name))
+  tab.click("Mark as found")
+  expect tally(tab) == "{4 + score} of 12" and not scores(tab).contains(name)
+}
+
+test "the other scores fall and rise after a find" {
+  tab = open_tab(address_of("Unraveler"))
+  tab.click("Mark as found")
+  expect tab.is_visible("Tartan Maker, Love Letters and Evensong came back to life.")
+  tab.click(css(".wanted strong", text: "Reckoner"))
+  tab.click("Mark as found")
+  expect scores(tab) == "2 First Egg 1 Clockwork Ghost 1 Sheepskin 0 Plainsong 0 Ouroboros II"
+}
+
+test "the finds in a mended chain are marked together, and undone together" {
+  tab = open_tab(address_of("Harbor Payroll"))
+  tab.click("With Reckoner and Sheepskin")
+  tab.click("Mark Reckoner and Sheepskin as found")
+  expect tally(tab) == "5 of 12" and tab.count(css(".block.lost, .block.gap")) == 0
+  tab.click("Undo")
+  expect tally(tab) == "4 of 12" and tab.is_disabled("Undo")
+  tab.click("Redo")
+  expect tally(tab) == "5 of 12" and tab.is_disabled("Redo")
+}
+
+test "when the last machine fails, everything goes dark and no find helps" {
+  tab = open_tab(address_of("Lantern 9"))
+  tab.click("Mark as gone")
+  expect tab.is_visible("Moth & Candle, Tide Tables, Pocket Pond and Visitors' Book went dark.")
+  tab.reload()
+  expect tally(tab) == "0 of 12" and tab.texts(css(".wanted .score")).join("") == "0000000"
+  tab.click("Mark as working")
+  expect tally(tab) == "4 of 12"
+}
+
+test "a change in the middle of the building shows the new chain whole" {
+  tab = open_tab(address_of("First Egg"))
+  tab.click("Mark as found")
+  tab.click("The Oracle, running")
+  tab.click("Watch it build")
+  tab.click("Undo")
+  tab.click("Redo")
+  expect tab.count(css(".block.ahead")) == 0
+}
+
+test "two tabs keep each other's changes, and neither can undo the other's" {
+  (first, second) = (open_tab(address_of("First Egg")), open_tab(address_of("Plainsong")))
+  first.click("Mark as found")
+  second.click("Mark as found")
+  expect tally(first) == "7 of 12" and tally(second) == "7 of 12"
+  expect first.is_disabled("Undo")
+  second.click("Undo")
+  expect tally(first) == "6 of 12"
+}
