@@ -1,0 +1,147 @@
+// An entry as it's typed into the form, where codes go by their names.
+import unicode
+import ./chain { Id }
+import ./item { Emblem, Emulator, Exhibit, Item, Kind, Role, Translator }
+import ./museum { Museum, max_items }
+import ./naming
+import ./wording
+
+pub table Field | label: Str {
+  from          | "Translates from"
+  to            | "Translates into"
+  imitates      | "Imitates"
+  written_in    | "Written in"
+}
+
+// `original` is the item that's being edited, as it was when the form opened.
+pub data EntryDraft {
+  original: Item? = none,
+  kind: Kind = :exhibit,
+  name: Text = "",
+  codes: Map<Field, Text> = Map(),
+  emblem: Emblem = :prompt,
+  is_lost: Bool = false,
+  note: Text = "",
+}
+
+pub data Problem { message: Text }
+
+pub fn of(museum: Museum, entry: Item) -> EntryDraft {
+  ids: List<(Field, Id)> = match entry.role {
+    :exhibit(exhibit) => [(:written_in, exhibit.written_in)]
+    :translator(tool) => [(:from, tool.from), (:to, tool.to), (:written_in, tool.written_in)]
+    :emulator(tool) => [(:imitates, tool.imitates), (:written_in, tool.written_in)]
+    :language | :machine => []
+  }
+
+  EntryDraft {
+    original: entry,
+    kind: entry.kind(),
+    name: entry.name,
+    codes: Map.of(ids, ((field, id)) => (field, field.spelling(museum, id))),
+    emblem: if entry.role is :exhibit(exhibit) { exhibit.emblem } else { :prompt },
+    is_lost: entry.is_lost,
+    note: entry.note,
+  }
+}
+
+fn Field.spelling(self, museum: Museum, id: Id) -> Text {
+  if self == :imitates { museum.item(id).name } else { wording.code(museum, id) }
+}
+
+fn Field.accepts(self, entry: Item) -> Bool {
+  if self == :imitates { entry.role is :machine } else { entry.kind().is_code() }
+}
+
+pub fn Field.choices(self, museum: Museum) -> List<Text> {
+  museum.items.filter(entry => @accepts(entry)).map(entry => @spelling(museum, entry.id)).sorted()
+}
+
+pub fn EntryDraft.fields(self) -> List<Field> {
+  match @kind {
+    :exhibit => [:written_in]
+    :translator => [:from, :to, :written_in]
+    :emulator => [:imitates, :written_in]
+    :language | :machine => []
+  }
+}
+
+pub fn EntryDraft.typed(self, field: Field) -> Text { @codes.get(field) else "" }
+
+// The languages and machines that aren't listed yet, and would be added along with this entry.
+pub fn EntryDraft.newcomers(self, museum: Museum) -> List<Item> {
+  var trial = copy museum
+  for field in @fields() {
+    _ = @code(field, edit trial) catch _ { continue }
+  }
+
+  trial.items[museum.items.size..]
+}
+
+// Returns the entry's id.
+pub fn EntryDraft.save(self, edit museum: Museum) -> Id {
+  claim if fails { identical(museum, old museum) }
+
+  if @original is some(original) and museum.get(original.id) != original {
+    fail Problem { message: "This entry has changed in another tab. Cancel, and open it again." }
+  }
+
+  var next = copy museum
+  role = @role(edit next)
+  id = @original?.id else next.unused_id()
+  is_lost = @is_lost and @kind.can_be_lost()
+  put(edit next, Item { id, name: unicode.trim(@name), role, is_lost, note: unicode.trim(@note) })
+  if naming.problem(next) is some(message) { fail Problem { message } }
+
+  museum = next
+  id
+}
+
+fn EntryDraft.role(self, edit museum: Museum) -> Role {
+  var ids = Map<Field, Id>()
+  for field in @fields() { ids[field] = @code(field, edit museum) }
+
+  match @kind {
+    :language => :language
+    :machine => :machine
+    :exhibit => :exhibit(Exhibit { written_in: ids[:written_in], emblem: @emblem })
+    :emulator => :emulator(Emulator { imitates: ids[:imitates], written_in: ids[:written_in] })
+    :translator if ids[:from] == ids[:to] => fail Problem {
+      message: "A translator has to turn one language into another.",
+    }
+    :translator =>
+      :translator(Translator { from: ids[:from], to: ids[:to], written_in: ids[:written_in] })
+  }
+}
+
+// Finds the code that a field names, and adds it if it's new.
+fn EntryDraft.code(self, field: Field, edit museum: Museum) -> Id {
+  name = unicode.trim(@typed(field))
+  if name.is_empty() { fail Problem { message: "Fill in “{field.label}”." } }
+
+  if naming.find(museum, name) is some(entry) {
+    if field.accepts(entry) { return entry.id }
+    fail Problem {
+      message: "{entry.name} is {entry.kind().with_article}, so it can't go in “{field.label}”.",
+    }
+  }
+
+  id = museum.unused_id()
+  put(edit museum, new_code(id, field, name))
+  id
+}
+
+// A new machine is taken to be gone, so that a slip of the keys can't make anything run.
+fn new_code(id: Id, field: Field, name: Str) -> Item {
+  machine = name.strip_suffix(" code")
+  if machine is none and field != :imitates { return Item { id, name, role: :language } }
+
+  Item { id, name: unicode.trim(machine else name), role: :machine, is_lost: true }
+}
+
+fn put(edit museum: Museum, entry: Item) {
+  museum.put(entry) catch refusal {
+    if refusal != :full { panic("the form made an entry that doesn't fit") }
+    fail Problem { message: "The catalogue is full. It holds {max_items} items." }
+  }
+}

@@ -1,0 +1,70 @@
+import ./helpers { named, names }
+import ./sample
+
+fn filled(kind: Kind, name: Str, codes: [Str]) -> EntryDraft {
+  var entry = EntryDraft { kind, name }
+  for at, field in entry.fields() { entry.codes[field] = codes[at] }
+
+  entry
+}
+
+fn refusal_of(entry: EntryDraft) -> Text {
+  var museum = sample.collection()
+  _ = entry.save(edit museum) catch problem { return problem.message }
+  "saved"
+}
+
+test "saving an untouched form changes nothing" {
+  var museum = sample.collection()
+  for entry in sample.collection().items { expect of(museum, entry).save(edit museum) == entry.id }
+
+  expect museum == sample.collection()
+}
+
+test "codes are found whatever their case, and a machine by either of its names" {
+  var museum = sample.collection()
+  _ = filled(:translator, " Bobbin ", [" loom", "WREN code", "heron ii"]).save(edit museum)
+  expect wording.job(museum, named(museum, "Bobbin"))
+    == "Turns Loom into Wren code, written in Heron II code"
+  expect museum.items.size == sample.collection().items.size + 1
+}
+
+test "codes that aren't listed are added once, as the form said they would be" {
+  var museum = Museum()
+  entry = filled(:translator, "Bobbin", ["Yarn", "Spindle code", "yarn"])
+  promised = entry.newcomers(museum)
+  _ = entry.save(edit museum)
+  expect names(museum.items) == ["Yarn", "Spindle", "Bobbin"] and promised == museum.items[..2]
+  expect named(museum, "Yarn").role == :language and named(museum, "Spindle").is_lost
+}
+
+test "a tick left from another kind doesn't make an exhibit lost" {
+  var museum = Museum()
+  id = EntryDraft { ..filled(:exhibit, "Sums", ["Yarn"]), is_lost: true }.save(edit museum)
+  expect not museum.item(id).is_lost
+}
+
+test "mistakes are explained" {
+  expect refusal_of(filled(:language, " ", [])) == "Every item needs a name."
+  expect refusal_of(filled(:language, "quill", [])) == "Two items can't both go by “quill”."
+  expect refusal_of(filled(:language, "Wren code", [])) == "Two items can't both go by “Wren code”."
+  expect refusal_of(filled(:language, "é".repeat(40), [])) == "saved"
+  expect refusal_of(filled(:language, "é".repeat(41), [])) == "A name can have up to 40 characters."
+  expect refusal_of(filled(:exhibit, "Sums", [""])) == "Fill in “Written in”."
+  expect refusal_of(filled(:exhibit, "Sums", ["Aesop"])).starts_with("Aesop is a translator")
+  expect refusal_of(filled(:emulator, "Echo", ["Loom", "Slate"])).starts_with("Loom is a language")
+  expect refusal_of(filled(:translator, "Echo", ["Loom", "loom", "Slate"]))
+    .ends_with("into another.")
+}
+
+test "an entry is refused if there's only room for its new language" {
+  var museum = Museum()
+  for _ in 1..max_items { helpers.add(edit museum, :language, false) }
+
+  expect filled(:exhibit, "Sums", ["Yarn"]).save(edit museum) fails Problem { .. }
+  expect museum.items.size == max_items - 1
+}
+
+test "whatever is typed is saved or explained" (kind: Kind, name: Text, first: Text, second: Text) {
+  _ = refusal_of(filled(kind, name, [first, second, "{first} code"]))
+}
