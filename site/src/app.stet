@@ -3,6 +3,7 @@ import widgets/toasts
 import widgets/tooltips
 import ./address
 import ./centerpiece { Centerpiece }
+import ./editor { Editor }
 import ./gallery { Gallery }
 import ./masthead { Masthead }
 import ./wanted { MostWanted }
@@ -17,6 +18,7 @@ view Page() {
       if address.centered is some(subject) { <Centerpiece key={subject.id} subject={subject}/> }
       <MostWanted/>
     </main>
+    <Editor/>
     <toasts.ToastList/>
     <tooltips.Tooltips/>
   </div>

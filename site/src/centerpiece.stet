@@ -4,6 +4,7 @@ import widgets/tabs
 import ./address
 import ./chain { Id }
 import ./collection
+import ./editor
 import ./item { Item }
 import ./labels { StandingBadge }
 import ./prospect
@@ -34,6 +35,7 @@ view Placard(subject: Item) {
     <span class="kind"><ItemIcon entry={subject}/>{subject.kind().label}</span>
     <StandingBadge entry={subject}/>
     <div class="actions">
+      <button class="ghost" on.click={editor.open(subject)}>"Edit"</button>
       if subject.kind().can_be_lost() { <LostButton subject={subject}/> }
     </div>
   </header>

@@ -3,6 +3,8 @@ import storage
 import extra/undo
 import widgets/toasts
 import ./chain { Id }
+import ./draft { EntryDraft }
+import ./item { Item }
 import ./museum { Museum }
 import ./news
 import ./ranking
@@ -21,25 +23,22 @@ pub live running = @exhibits.count(exhibit => ranking.is_running_exhibit(exhibit
 pub live can_undo = @history.can_undo()
 pub live can_redo = @history.can_redo()
 
-// Every change comes through here, so each is one step for Undo. Returns the museum as it was.
-fn change<E>(make_change: pure fn(edit Museum) fails E) -> Museum fails E {
-  before = @saved.change(it => {
-    was = copy it
-    make_change(edit it)
-    was
-  })
-
+// Makes a change as one step for Undo, and says what it did to the exhibits.
+fn change<R: Owned, E>(make_change: pure fn(edit Museum) -> R fails E) -> R fails E {
+  (before, answer) = @saved.change(it => (copy it, make_change(edit it)))
   if before != @current { @history.record(before) }
-  before
-}
-
-fn announce_since(before: Museum) {
   if news.of(before, @current) is some(text) { toasts.show(text) }
+
+  answer
 }
 
-pub fn set_lost(ids: List<Id>, is_lost: Bool) {
-  before = change(it => it.set_lost(ids, is_lost))
-  announce_since(before)
+pub fn set_lost(ids: List<Id>, is_lost: Bool) { change(it => it.set_lost(ids, is_lost)) }
+
+pub fn save(entry: EntryDraft) -> Id { change(it => entry.save(edit it)) }
+
+pub fn remove(entry: Item) {
+  change(it => it.remove(entry.id))
+  toasts.show("{entry.name} was removed. Undo brings it back.")
 }
 
 pub fn step_back() {

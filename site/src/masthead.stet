@@ -1,12 +1,14 @@
 // The bar along the top of the page.
 import icons { Icon }
 import ./collection
+import ./editor
 
 pub view Masthead() {
   <header class="masthead dark">
     <h1><Icon name={icons.blocks}/>"Getting Old Code Running"</h1>
     <div class="actions">
       <HistoryButtons/>
+      <button on.click={editor.open_new()}><Icon name={icons.plus}/>"Add"</button>
     </div>
   </header>
 }

@@ -1,0 +1,98 @@
+import test_tabs { css, open_tab, role }
+import ./helpers { address_of }
+
+with test_tabs
+
+test "a new translator breaks the twins' circle" {
+  tab = open_tab("/")
+  tab.click("Add")
+  tab.click("Translator")
+  tab.type("Name", "Leda")
+  tab.type("Translates from", "pol")
+  tab.click(role(:option, "Pollux"))
+  tab.type("Translates into", "Quill")
+  tab.type("Written in", "Wren code")
+  tab.click("Save")
+  expect tab.is_visible("Mirror Chess came back to life.")
+
+  tab.reload()
+  expect tab.texts(css(".subject text"))
+    == ["Leda", "Pollux → Quill", "written in Wren code", "writes Quill", "6"]
+  expect tab.is_visible("Mirror Chess, running")
+}
+
+test "a new lost emulator takes its place in the ranking" {
+  tab = open_tab("/")
+  tab.click("Add")
+  tab.click("Emulator")
+  tab.type("Name", "Tin Sky")
+  tab.type("Imitates", "Orrery")
+  tab.type("Written in", "Slate")
+  tab.click("It's lost")
+  tab.click("Save")
+  expect tab.texts(css(".wanted .score, .wanted strong"))[..4]
+    == ["4", "Clockwork Ghost", "4", "Tin Sky"]
+}
+
+test "an exhibit brings its new language with it, and one Undo takes both away" {
+  tab = open_tab("/")
+  tab.click("Add")
+  tab.type("Name", "Sums")
+  tab.type("Written in", "Yarn")
+  tab.click("crown")
+  expect tab.texts(css(".hint")) == ["“Yarn” is new, and will be added as a language."]
+  tab.click("Save")
+  expect tab.is_visible("Nothing reads Yarn") and tab.is_visible("4 of 13")
+  tab.click("Edit")
+  expect tab.attribute("crown", "aria-pressed") == "true"
+  tab.click("Cancel")
+  tab.click("Undo")
+  expect tab.is_visible("4 of 12") and tab.is_disabled("Undo")
+}
+
+test "a mistake keeps what was typed, and Cancel forgets it" {
+  tab = open_tab("/")
+  tab.click("Add")
+  tab.type("Name", "Sums")
+  tab.click("Save")
+  expect tab.is_visible("Fill in “Written in”.") and tab.value("Name") == "Sums"
+  tab.type("Written in", "Yarn")
+  expect not tab.is_visible("Fill in “Written in”.")
+  tab.click("Cancel")
+  expect tab.is_disabled("Undo")
+  tab.click("Add")
+  expect tab.value("Name") == "" and tab.value("Written in") == ""
+}
+
+test "a translator that's rewritten in its own language stops working" {
+  tab = open_tab(address_of("Aesop"))
+  tab.click("Edit")
+  tab.type("Written in", "Fable")
+  tab.click("Save")
+  expect tab.is_visible("Fable can't start itself") and tab.is_visible("Moth & Candle went dark.")
+}
+
+test "a tool can be removed and brought back, but a language that's in use stays" {
+  tab = open_tab(address_of("Canticle"))
+  tab.click("Edit")
+  tab.click("Remove")
+  expect tab.is_visible(
+    "Canticle can't be removed while it's named by Evensong, Cantor and Plainsong."
+  )
+
+  tab.visit(address_of("Birdcage"))
+  tab.click("Edit")
+  tab.click("Remove")
+  expect tab.is_visible("2 of 12")
+  tab.click("Undo")
+  expect tab.is_visible("4 of 12") and tab.texts(css(".centerpiece h2")) == ["Birdcage"]
+}
+
+test "a form that was left open doesn't overwrite another tab's change" {
+  (first, second) = (open_tab(address_of("First Egg")), open_tab(address_of("First Egg")))
+  first.click("Edit")
+  second.click("Mark as found")
+  first.click("Save")
+  expect first.is_visible("This entry has changed in another tab. Cancel, and open it again.")
+  expect second.is_visible("6 of 12")
+}
