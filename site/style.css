@@ -19,10 +19,6 @@ body { background: var(--paper); overflow-wrap: break-word }
 h2, h3 { font-family: var(--font-heading); letter-spacing: 0 }
 h3 { font-size: 1.2rem }
 
-.masthead { display: flex; flex-wrap: wrap; align-items: center; gap: .5rem 1.5rem; padding: .7rem var(--margin) .4rem; background: var(--wall) }
-.masthead h1 { display: flex; align-items: center; gap: .6rem; margin: 0; font-size: 1.35rem; font-weight: 500 }
-.masthead h1 svg { color: var(--amber) }
-
 .actions { display: flex; align-items: center; gap: .4rem; margin-inline-start: auto }
 
 .explorer {

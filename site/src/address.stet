@@ -4,7 +4,8 @@ import ./chain { Id }
 import ./collection
 import ./item { Item }
 
-pub live centered = named_item()
+pub live shows_catalogue = router.query("show") == "catalogue"
+pub live centered = if @shows_catalogue { none } else { named_item() }
 
 // The lost tool to draw the chain with, as though it had been found.
 pub live supposed_find = number("with")
@@ -21,6 +22,15 @@ pub fn is_centered(id: Id) -> Bool { @centered?.id == id }
 
 pub fn of(id: Id, supposing: Id? = none) -> Href {
   if supposing is some(tool) { "?item={id}&with={tool}" } else { "?item={id}" }
+}
+
+// The two screens' addresses both keep the item, so that it's still there on the way back.
+pub fn explorer() -> Href {
+  if number("item") is some(id) { of(id) } else { "?" }
+}
+
+pub fn catalogue() -> Href {
+  if number("item") is some(id) { "?show=catalogue&item={id}" } else { "?show=catalogue" }
 }
 
 pub fn center(id: Id) { router.push(of(id)) }

@@ -2,6 +2,7 @@ import site
 import widgets/toasts
 import widgets/tooltips
 import ./address
+import ./catalogue { Catalogue }
 import ./centerpiece { Centerpiece }
 import ./editor { Editor }
 import ./gallery { Gallery }
@@ -16,6 +17,7 @@ view Page() {
     <Gallery/>
     <main class="explorer">
       if address.centered is some(subject) { <Centerpiece key={subject.id} subject={subject}/> }
+      if address.shows_catalogue { <Catalogue/> }
       <MostWanted/>
     </main>
     <Editor/>

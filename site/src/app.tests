@@ -19,3 +19,10 @@ test "the lost tools are ranked, each with the exhibits that make up its score" 
   expect tab.attribute(css(".wanted li:nth-child(4) .revives > span"), "aria-label") == "Evensong"
   expect tab.is_visible("Turns Loom into Slate, written in Fable")
 }
+
+test "any item can be centered by typing its name" {
+  tab = open_tab("/")
+  tab.type("Center any item", "ouro")
+  tab.press("enter")
+  expect tab.texts(css(".centerpiece h2")) == ["Ouro"] and tab.value("Center any item") == ""
+}

@@ -1,12 +1,25 @@
 // The bar along the top of the page.
 import icons { Icon }
+import text_search
+import widgets/combobox
+import ./address
 import ./collection
 import ./editor
+import ./symbols { ItemIcon }
 
 pub view Masthead() {
   <header class="masthead dark">
     <h1><Icon name={icons.blocks}/>"Getting Old Code Running"</h1>
+    <nav>
+      <a href={address.explorer()} aria-current={if not address.shows_catalogue { "page" }}>
+        "Explore"
+      </a>
+      <a href={address.catalogue()} aria-current={if address.shows_catalogue { "page" }}>
+        "Catalogue"
+      </a>
+    </nav>
     <div class="actions">
+      <Finder/>
       <HistoryButtons/>
       <button on.click={editor.open_new()}><Icon name={icons.plus}/>"Add"</button>
     </div>
@@ -32,4 +45,27 @@ view HistoryButtons() {
   >
     <Icon name={icons.redo_2}/>
   </button>
+}
+
+view Finder() {
+  var typed = ""
+  live matches = collection.current.items
+    .filter(entry => text_search.contains(entry.name, @typed.trim()))
+    .sorted_by(entry => text_search.fold(entry.name))
+
+  <combobox.Combobox
+    class="finder"
+    aria-label="Center any item"
+    placeholder="Center any item…"
+    mode={:auto_highlight}
+    text={@typed}
+    options={@matches}
+    on.input={@typed = value}
+    on.pick={
+      address.center(value.id)
+      @typed = ""
+    }
+  >
+    view row(entry) { <ItemIcon entry={entry}/> {entry.name} }
+  </combobox.Combobox>
 }
