@@ -34,3 +34,5 @@ pub fn catalogue() -> Href {
 }
 
 pub fn center(id: Id) { router.push(of(id)) }
+
+pub fn center_nothing() { router.replace("?") }

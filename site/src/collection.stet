@@ -20,6 +20,7 @@ pub live today = chain.assemble(@current.parts())
 pub live most_wanted = ranking.most_wanted(@current)
 pub live exhibits = @current.of_kind(:exhibit)
 pub live running = @exhibits.count(exhibit => ranking.is_running_exhibit(exhibit, @today))
+pub live is_unreadable = @saved.is_unreadable
 pub live can_undo = @history.can_undo()
 pub live can_redo = @history.can_redo()
 
@@ -39,6 +40,11 @@ pub fn save(entry: EntryDraft) -> Id { change(it => entry.save(edit it)) }
 pub fn remove(entry: Item) {
   change(it => it.remove(entry.id))
   toasts.show("{entry.name} was removed. Undo brings it back.")
+}
+
+pub fn replace(next: Museum) {
+  if next != @current { @history.record(@current) }
+  @saved.set(next)
 }
 
 pub fn step_back() {

@@ -3,11 +3,14 @@ import icons { Icon }
 import text_search
 import widgets/combobox
 import ./address
+import ./archive { Archive }
 import ./collection
 import ./editor
 import ./symbols { ItemIcon }
 
 pub view Masthead() {
+  var shows_archive = false
+
   <header class="masthead dark">
     <h1><Icon name={icons.blocks}/>"Getting Old Code Running"</h1>
     <nav>
@@ -21,9 +24,18 @@ pub view Masthead() {
     <div class="actions">
       <Finder/>
       <HistoryButtons/>
+      <button
+        class="ghost icon"
+        aria-label="Your collection"
+        data-tip="Download, open or start a collection"
+        on.click={@shows_archive = true}
+      >
+        <Icon name={icons.folder_open}/>
+      </button>
       <button on.click={editor.open_new()}><Icon name={icons.plus}/>"Add"</button>
     </div>
   </header>
+  if @shows_archive { <Archive on.close={@shows_archive = false}/> }
 }
 
 view HistoryButtons() {

@@ -1,0 +1,91 @@
+// The dialog for the collection as a whole: downloading it, and replacing it with another.
+import browser
+import json
+import uploads
+import widgets/dialog
+import ./address
+import ./collection
+import ./museum { Museum }
+import ./naming
+import ./sample
+
+// A browser wouldn't keep more than this.
+const largest_file = 5_000_000
+
+pub view Archive(on.close) {
+  var problem: Text? = none
+
+  action switch_to(next: Museum) {
+    skip if running
+
+    if not await may_replace() { return }
+    collection.replace(next)
+    address.center_nothing()
+    await on.close()
+  }
+
+  action open_file(file: File) {
+    restart if running
+
+    @problem = none
+    switch_to(await read_museum(file) catch unreadable {
+      @problem = "That file wasn't opened. {unreadable.reason}"
+      return
+    })
+  }
+
+  <dialog.Dialog aria-labelledby="archive-title" on.close={on.close()}>
+    <div class="stack">
+      <h2 id="archive-title">"Your collection"</h2>
+      <p>"It's kept in this browser only. Download it to keep a copy, or to give it to someone."</p>
+      <div class="row">
+        <button class="primary" on.click={download()}>"Download"</button>
+        <button on.click={switch_to(Museum())}>"Start an empty one"</button>
+        <button on.click={switch_to(sample.collection())}>"Restore the sample"</button>
+      </div>
+      <uploads.DropZone class="empty" on.files={if value.first() is some(file) { open_file(file) }}>
+        "Drop a downloaded collection here, or"
+        <uploads.FileButton
+          accept=".json"
+          multiple={false}
+          on.files={if value.first() is some(file) { open_file(file) }}
+        >
+          "Open a file"
+        </uploads.FileButton>
+      </uploads.DropZone>
+      if @problem is some(message) { <p class="alert danger" role="alert">{message}</p> }
+      <div class="row"><button class="end" on.click={on.close()}>"Close"</button></div>
+    </div>
+  </dialog.Dialog>
+}
+
+fn download() {
+  Files.download(File([json.pretty(json.encode(collection.current))], "collection.json"))
+}
+
+// It only asks if there's work of the curator's own to lose.
+fn may_replace() -> Bool {
+  if collection.current.items.is_empty() or collection.current == sample.collection() {
+    return true
+  }
+
+  await dialog.confirm(
+    "Replace your collection?",
+    detail: "Undo can bring it back, but only until you close or reload this page.",
+    accept: "Replace",
+    is_destructive: true,
+  )
+}
+
+data Unreadable { reason: Text }
+
+fn read_museum(file: File) -> Museum {
+  if Files.size(file) > largest_file { fail Unreadable { reason: "It's larger than 5 MB." } }
+
+  text = await Files.read_text(file) else fail Unreadable { reason: "It isn't text." }
+  opened = json.try_decode<Museum>(text)
+    else fail Unreadable { reason: "It isn't a collection, or it has been damaged." }
+  if naming.problem(opened) is some(reason) { fail Unreadable { reason } }
+
+  opened
+}

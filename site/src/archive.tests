@@ -1,0 +1,78 @@
+import test_tabs { BrowserTab, css, open_tab, role }
+import ./helpers { address_of }
+
+with test_tabs
+
+fn drop(tab: BrowserTab, contents: [u8]) {
+  tab.add_file("collection.json", "application/json", contents)
+  tab.click("Your collection")
+  tab.drop_files(css(".drop-zone"), ["collection.json"])
+}
+
+test "a downloaded collection opens in another browser" {
+  tab = open_tab(address_of("First Egg"))
+  tab.click("Mark as found")
+  tab.click("Your collection")
+  tab.click("Download")
+
+  friend = open_tab("/", browser: "friend")
+  expect friend.is_visible("4 of 12")
+  drop(friend, tab.downloads()[0].body)
+  expect friend.is_visible("6 of 12")
+}
+
+test "a bad file is refused, and the collection stays" {
+  tab = open_tab("/")
+  drop(
+    tab,
+    each(
+      "a shopping list",
+      "\{}",
+      `{"items":[{"id":1,"name":"A","role":{"kind":"exhibit","written_in":2}}]}`,
+      `{"items":[{"id":1,"name":" ","role":{"kind":"language"}}]}`,
+    ),
+  )
+  expect tab.has_text(role(:alert), "That file wasn't opened.")
+  tab.click("Close")
+  expect tab.is_visible("4 of 12") and tab.is_disabled("Undo")
+}
+
+test "the curator's own work is only replaced if she agrees" {
+  tab = open_tab(address_of("First Egg"))
+  tab.click("Mark as found")
+  tab.click("Your collection")
+  tab.click("Restore the sample")
+  tab.click("Cancel")
+  tab.click("Close")
+  expect tab.is_visible("6 of 12")
+
+  tab.click("Your collection")
+  tab.click("Restore the sample")
+  tab.click("Replace")
+  expect tab.is_visible("4 of 12")
+  tab.click("Undo")
+  expect tab.is_visible("6 of 12")
+}
+
+test "a museum can be built up from nothing" {
+  tab = open_tab("/")
+  tab.click("Your collection")
+  tab.click("Start an empty one")
+  expect tab.is_visible("0 of 0") and tab.is_visible("No tool is listed as lost.")
+  tab.click("Add a machine")
+  tab.type("Name", "Spindle")
+  tab.click("Save")
+  tab.click("Add")
+  tab.type("Name", "Sums")
+  tab.type("Written in", "Spindle")
+  tab.press("enter")
+  expect tab.is_visible("1 of 1")
+  expect tab.is_visible("It's written in Spindle code (step 1). The Spindle runs that.")
+}
+
+test "the page says so if what it saved can't be read" {
+  tab = open_tab("/")
+  tab.store(:local, "museum", "rubbish")
+  tab.reload()
+  expect tab.has_text(role(:alert), "couldn't be read") and tab.is_visible("4 of 12")
+}
