@@ -15,8 +15,9 @@
   --amber: #ffc14d;
 }
 
-body { background: var(--paper); overflow-wrap: break-word }
+html, body { background: var(--paper); overflow-wrap: break-word }
 h2, h3 { font-family: var(--font-heading); letter-spacing: 0 }
+h2 { font-size: 1.45rem }
 h3 { font-size: 1.2rem }
 
 .actions { display: flex; align-items: center; gap: .4rem; margin-inline-start: auto }
@@ -31,7 +32,11 @@ h3 { font-size: 1.2rem }
   padding: 1.25rem var(--margin) 4rem;
 }
 
-.item-link { display: inline-flex; align-items: center; gap: .4rem; color: inherit; font-weight: 500; text-decoration: none }
+.catalogue { padding: 1rem 1.25rem; border: 1px solid var(--border); border-radius: var(--radius); background: var(--background) }
+.catalogue h2 { margin-bottom: .75rem; font-size: 2.2rem; line-height: 1.1 }
+.archive { width: 33rem }
+
+.item-link { display: inline-flex; align-items: center; gap: .4rem; vertical-align: middle; color: inherit; font-weight: 500; text-decoration: none }
 .item-link:hover { text-decoration: underline }
 
 @media (width < 62rem) {

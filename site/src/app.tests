@@ -26,3 +26,19 @@ test "any item can be centered by typing its name" {
   tab.press("enter")
   expect tab.texts(css(".centerpiece h2")) == ["Ouro"] and tab.value("Center any item") == ""
 }
+
+test "on a phone, nothing sticks out, and picking a lost tool brings its chain into view" {
+  tab = open_tab("/?item=22&with=42")
+  tab.resize(360, 740)
+  expect not tab.overflows_horizontally(css("html"))
+  tab.click(css(".wanted strong", text: "Sheepskin"))
+  expect 0.0 <= tab.bounding_box(css(".centerpiece h2")).y < 400.0
+  tab.visit("/?show=catalogue")
+  expect not tab.overflows_horizontally(css("html"))
+}
+
+test "clicking and typing at random never breaks the page" {
+  set_time_limit(120s)
+
+  open_tab("/").run_random_steps(50)
+}

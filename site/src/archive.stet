@@ -34,7 +34,7 @@ pub view Archive(on.close) {
     })
   }
 
-  <dialog.Dialog aria-labelledby="archive-title" on.close={on.close()}>
+  <dialog.Dialog class="archive" aria-labelledby="archive-title" on.close={on.close()}>
     <div class="stack">
       <h2 id="archive-title">"Your collection"</h2>
       <p>"It's kept in this browser only. Download it to keep a copy, or to give it to someone."</p>

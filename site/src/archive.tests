@@ -1,5 +1,6 @@
 import test_tabs { BrowserTab, css, open_tab, role }
-import ./helpers { address_of }
+import ./helpers { add, address_of }
+import ./item { Exhibit, Translator }
 
 with test_tabs
 
@@ -75,4 +76,32 @@ test "the page says so if what it saved can't be read" {
   tab.store(:local, "museum", "rubbish")
   tab.reload()
   expect tab.has_text(role(:alert), "couldn't be read") and tab.is_visible("4 of 12")
+}
+
+// Each language is translated into the one before it, which makes the tallest tower that fits.
+fn tallest_museum(lost_from: Int) -> Museum {
+  var tallest = Museum()
+  add(edit tallest, :machine, false)
+  for _ in 2..=250 { add(edit tallest, :language, false) }
+
+  for from in 2..=250 {
+    add(
+      edit tallest,
+      :translator(Translator { from, to: from - 1, written_in: 1 }),
+      from >= lost_from,
+    )
+  }
+
+  add(edit tallest, :exhibit(Exhibit { written_in: 250 }), false)
+  tallest
+}
+
+test "the largest collection opens" {
+  set_time_limit(120s)
+
+  tab = open_tab("/")
+  drop(tab, json.encode(tallest_museum(150)))
+  expect tab.count(css(".wanted li")) == 101
+  tab.click(css("[role=tab]:nth-child(2)"))
+  expect tab.count(css(".steps li")) == 251 and tab.count(css(".block.lost")) == 101
 }

@@ -81,7 +81,7 @@ view Rescues(subject: Item, rescues: [List<Id>]) {
   <tabs.Panel id="rescues" class="chosen">
     if not @found.is_empty() {
       <p class="supposing">
-        "This is how the chain would go. Nothing has been found yet."
+        "This is how the chain would go. The dashed blocks are still lost."
         <button class="primary small" on.click={collection.set_lost(@found, false)}>
           "Mark {wording.names(collection.current, @found, "and")} as found"
         </button>

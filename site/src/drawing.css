@@ -8,7 +8,8 @@
 svg { display: block; width: 100%; background: radial-gradient(var(--border) 1px, #0000 1.3px) 0 0 / 18px 18px, var(--card) }
 text { fill: var(--words); text-anchor: middle }
 
-.floor { fill: light-dark(#e4dcc9, #35312a) }
+/* The padding on the right leaves room for the zoom buttons. */
+.floor { display: grid; align-items: center; width: 100%; min-height: 3.1rem; margin: 0; padding: 0 8.5rem 0 1rem; background: light-dark(#e9e1cf, #35312a); font-size: .85rem; line-height: 1.25 }
 
 .block { --words: var(--ink); text-decoration: none; outline: none }
 .body { fill: oklch(.87 .085 var(--hue)) }

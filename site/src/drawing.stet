@@ -9,28 +9,26 @@ import ./tower { Block, Foot, Tower, column_width }
 
 const margin = 22
 
-// A small tower is given this much room anyway, so that its blocks aren't blown up to fill the
-// frame.
-const least_columns = 3
-const least_rows = 4
+// A tower is enlarged by a tenth at most, and shrinks if it would be over this many pixels tall.
+const tallest = 680
 
 // The blocks that come after step `reached` are only hinted at.
 pub view Drawing(built: Tower, reached: Int?) {
-  top = shapes.top(max(built.rows(), least_rows) - 1) - margin
-  height = shapes.floor_height + 2 * margin - top
-
-  // A very tall tower shrinks, so that its frame is never taller than it's wide.
-  width = max(max(built.columns, least_columns) * column_width + 2 * margin, height)
-  left = (built.columns * column_width - width) / 2
+  top = shapes.top(built.rows() - 1) - margin
+  (width, height) = (built.columns * column_width + 2 * margin, shapes.floor_height - top)
 
   <div class="drawing">
     <Zoomable label="The chain, as blocks">
-      <svg viewBox="{left} {top} {width} {height}">
-        <rect class="floor" x={left} y={shapes.floor_height + 1} width={width} height={2 * margin}/>
+      <svg
+        viewBox="{-margin} {top} {width} {height}"
+        preserveAspectRatio="xMidYMax"
+        style.max-height="{min(height * 11 / 10, tallest)}px"
+      >
         for at, block in built.blocks key at {
           <BlockShape block={block} step={built.step_of(block)} reached={reached}/>
         }
       </svg>
+      <p class="floor">"Each block stands on what it needs. Pick one to center it."</p>
     </Zoomable>
   </div>
 }

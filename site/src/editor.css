@@ -1,13 +1,13 @@
-.editor { width: 35rem }
+/* It hangs from the top, so that its fields stay put when a hint appears. */
+.editor { width: 35rem; max-height: calc(100dvh - 3rem); margin-top: 1.5rem }
 
-h2 { margin: 0; font-size: 1.5rem }
 .segmented { display: flex; flex-wrap: wrap; width: 100% }
 .segmented button { flex: 1 0 auto }
 
 .code-field { display: grid; gap: .35rem }
 
 .emblems { display: flex; flex-wrap: wrap; gap: .25rem }
-.emblems span { width: 100%; font-weight: 500 }
+.emblems span { width: 100% }
 .emblems [aria-pressed="true"] { background: #123423; color: var(--phosphor) }
 
 .hint { margin: 0; padding: .4rem .8rem; border-radius: var(--radius); background: var(--warning-soft) }

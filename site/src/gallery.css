@@ -11,7 +11,7 @@
 .tally strong { display: block; font: 1.9rem/1.1 var(--font-heading); color: var(--phosphor) }
 
 ul { display: flex; flex: 1; margin: 0; padding: 0; list-style: none; overflow-x: auto; scrollbar-color: #57534a transparent }
-li { flex: 1 0 5.9rem; min-width: 0; max-width: 8rem }
+li { flex: 1 0 4.9rem; min-width: 0; max-width: 8rem }
 
 a {
   display: grid;
@@ -57,4 +57,10 @@ a[aria-current] { border-color: var(--amber) }
   .gallery { display: block; padding: 0 }
   .tally { margin: 0 var(--margin) }
   .tally strong { display: inline; font-size: 1.2rem }
+  ul { flex-wrap: wrap; max-height: 9.5rem; padding: 0 .6rem .4rem }
+  li { flex: 0 0 calc(100% / 6) }
+  a { padding: .3rem 0 .2rem }
+  .screen { width: 3.3rem; height: 2.9rem }
+  .screen :global(svg) { width: 1.25rem; height: 1.25rem }
+  .name { display: none }
 }

@@ -9,7 +9,7 @@ pub table Standing | label: Str                | tone: Literal {
   stranded         | "Stranded"                | "danger"
   lost             | "Lost"                    | "warning"
   working          | "Working"                 | "success"
-  outlived         | "Gone, but its code runs" | "success"
+  outlived         | "Gone, but its code runs" | "muted"
   gone             | "Gone"                    | "danger"
 }
 

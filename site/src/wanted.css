@@ -1,4 +1,4 @@
-h2 { margin: 0; font-size: 1.35rem }
+h2 { margin: 0 }
 p { margin: .25rem 0 .75rem; font-size: .85rem }
 
 ol { display: grid; gap: .4rem; margin: 0; padding: 0; list-style: none }

@@ -29,6 +29,11 @@ small { color: var(--muted-foreground) }
 .breaks li { margin-bottom: .5rem; padding: .6rem .8rem; border-radius: var(--radius); background: var(--destructive-soft) }
 .breaks strong { color: var(--destructive) }
 
+/* The drawing stays in sight beside a long list of steps. */
+@media (width >= 78rem) {
+  .workbench > :global(.drawing) { position: sticky; top: 1rem }
+}
+
 @media (width < 78rem) {
   .workbench { grid-template-columns: minmax(0, 1fr) }
 }
