@@ -25,6 +25,9 @@ test "any item can be centered by typing its name" {
   tab.type("Center any item", "ouro")
   tab.press("enter")
   expect tab.texts(css(".centerpiece h2")) == ["Ouro"] and tab.value("Center any item") == ""
+  tab.type("Center any item", "or")
+  tab.press("enter")
+  expect tab.texts(css(".centerpiece h2")) == ["Orrery"]
 }
 
 test "on a phone, nothing sticks out, and picking a lost tool brings its chain into view" {

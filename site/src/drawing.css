@@ -1,5 +1,6 @@
 .drawing {
   --ink: #26221c;
+  --floor: light-dark(#e9e1cf, #35312a);
   overflow: hidden;
   border: 1px solid var(--border);
   border-radius: var(--radius);
@@ -9,7 +10,7 @@ svg { display: block; width: 100%; background: radial-gradient(var(--border) 1px
 text { fill: var(--words); text-anchor: middle }
 
 /* The padding on the right leaves room for the zoom buttons. */
-.floor { display: grid; align-items: center; width: 100%; min-height: 3.1rem; margin: 0; padding: 0 8.5rem 0 1rem; background: light-dark(#e9e1cf, #35312a); font-size: .85rem; line-height: 1.25 }
+.floor { display: grid; align-items: center; width: 100%; min-height: 3.1rem; margin: 0; padding: 0 8.5rem 0 1rem; background: var(--floor); font-size: .85rem; line-height: 1.25 }
 
 .block { --words: var(--ink); text-decoration: none; outline: none }
 .body { fill: oklch(.87 .085 var(--hue)) }

@@ -7,7 +7,9 @@ import ./ranking
 import ./symbols { ItemIcon }
 
 // While something that's lost is centered, the screens that it would light have a glimmer.
-live promised = if address.centered is some(subject) and subject.is_lost {
+live promised = if address.centered is some(subject)
+    and subject.is_lost
+    and subject.kind().can_be_lost() {
   impact.of(collection.current, subject).exhibits.map(exhibit => exhibit.id)
 } else {
   []

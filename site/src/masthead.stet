@@ -59,11 +59,18 @@ view HistoryButtons() {
   </button>
 }
 
+// Names that begin with what was typed come first, so a whole name and Enter finds that very item.
+fn search_order(name: Str, wanted: Str) -> (Bool, Text) {
+  folded = text_search.fold(name)
+  (not folded.starts_with(wanted), folded)
+}
+
 view Finder() {
   var typed = ""
+  live wanted = text_search.fold(@typed.trim())
   live matches = collection.current.items
-    .filter(entry => text_search.contains(entry.name, @typed.trim()))
-    .sorted_by(entry => text_search.fold(entry.name))
+    .filter(entry => text_search.contains(entry.name, @wanted))
+    .sorted_by(entry => search_order(entry.name, @wanted))
 
   <combobox.Combobox
     class="finder"

@@ -7,7 +7,8 @@ ol, ul { margin: 0; padding: 0; list-style: none }
 strong, small { display: block; line-height: 1.35 }
 small { color: var(--muted-foreground) }
 
-.steps li { counter-increment: step }
+.steps { columns: 19rem }
+.steps li { counter-increment: step; break-inside: avoid }
 .steps button { position: relative; display: block; width: 100%; padding: .35rem .4rem .35rem 2.3rem; border-radius: var(--radius); text-align: start; white-space: normal }
 .steps button::before {
   content: counter(step);
@@ -29,9 +30,12 @@ small { color: var(--muted-foreground) }
 .breaks li { margin-bottom: .5rem; padding: .6rem .8rem; border-radius: var(--radius); background: var(--destructive-soft) }
 .breaks strong { color: var(--destructive) }
 
+/* A broad tower takes the whole width, and its steps go in columns underneath. */
+.workbench.broad { grid-template-columns: minmax(0, 1fr) }
+
 /* The drawing stays in sight beside a long list of steps. */
 @media (width >= 78rem) {
-  .workbench > :global(.drawing) { position: sticky; top: 1rem }
+  .workbench:not(.broad) > :global(.drawing) { position: sticky; top: 1rem }
 }
 
 @media (width < 78rem) {

@@ -37,7 +37,7 @@ pub view Workbench(subject: Item, found: [Id] = []) {
     go_to(none)
   }
 
-  <div class="workbench">
+  <div class="workbench" class.broad={@built.columns > 4}>
     <Drawing built={@built} reached={@reached}/>
     if @built.steps is some(shown) {
       <section>

@@ -88,3 +88,17 @@ test "moving on in the middle of the building shows the next chain whole" {
   wait(2s)
   expect tab.count(css(".block.ahead")) == 0
 }
+
+test "a foot is drawn on the block that it needs, in that block's color" {
+  tab = open_tab("/")
+  (paper_heron, quillpress) = (".block:nth-of-type(5)", ".block:nth-of-type(6)")
+  foot = "{quillpress} > g:nth-of-type(2)"
+  expect tab.attribute(css(foot), "style") is some(style) and style.contains("--hue: 50")
+  expect tab.attribute(css(paper_heron), "style") is some(style) and style.contains("--hue: 50")
+
+  // Paper Heron is in the third column and the third row, so its socket is around (560, -156).
+  expect tab.attribute(css("{paper_heron} .body"), "d") is some(path)
+    and path.contains("L534 -156 L534 -146 L550 -146")
+  expect tab.attribute(css("{foot} .band"), "d") is some(path)
+    and path.contains("L550 -146 L534 -146 L534 -156")
+}
