@@ -18,6 +18,7 @@ test "the lost tools are ranked, each with the exhibits that make up its score" 
   expect tab.count(css(".wanted .revives > span")) == 10
   expect tab.attribute(css(".wanted li:nth-child(4) .revives > span"), "aria-label") == "Evensong"
   expect tab.is_visible("Turns Loom into Slate, written in Fable")
+  expect tab.texts(css(".wanted li:has(.danger) strong")) == ["Ouroboros II"]
 }
 
 test "any item can be centered by typing its name" {

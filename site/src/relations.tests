@@ -46,3 +46,10 @@ test "whatever is in use says what would go dark without it" {
   expect effect_of("Lantern 9")[0] == "Without it, 4 exhibits would go dark."
   expect effect_of("Slate")[0] == "If Slate stopped running, 3 exhibits would go dark."
 }
+
+test "a tool isn't said to keep alive what another could run" {
+  open_tab(address_of("Unraveler")).click("Mark as found")
+  open_tab(address_of("Clockwork Ghost")).click("Mark as found")
+  expect effect_of("Unraveler") == ["Without it, no exhibit would go dark."]
+  expect effect_of("Clockwork Ghost") == ["Without it, 1 exhibit would go dark.", "Star Almanac"]
+}

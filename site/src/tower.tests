@@ -90,3 +90,8 @@ test "a tower stays small when each translator needs the two before it" {
   check_tower(museum, museum.item(40), [])
   expect build(museum, museum.item(40), []).columns == 39
 }
+
+test "of two stuck translators, the one that could ever help is drawn" {
+  museum = museum_of([:translator(4, 1, 4, false), :translator(4, 1, 5, false)])
+  expect build(museum, museum.item(4), []).gaps() == [(5, :unserved)]
+}

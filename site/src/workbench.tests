@@ -11,6 +11,8 @@ test "the first exhibit's chain is drawn" {
   expect tab.texts(css(".block .step")) == ["1", "3", "2", "2", "4", "5", "6", "7"]
   expect tab.texts(css("svg > g:nth-of-type(6) .foot"))
     == ["written in Slate", "writes Heron II code"]
+  expect tab.texts(css(".block .detail"))[..3]
+    == ["working machine", "imitates the Wren", "Slate → Lantern 9 code"]
   expect tab.count(css(".block.stuck")) == 0
 }
 
@@ -101,4 +103,14 @@ test "a foot is drawn on the block that it needs, in that block's color" {
     and path.contains("L534 -156 L534 -146 L550 -146")
   expect tab.attribute(css("{foot} .band"), "d") is some(path)
     and path.contains("L550 -146 L534 -146 L534 -156")
+}
+
+test "an edit in the middle of the building shows the new chain whole" {
+  tab = open_tab("/")
+  tab.click("Watch it build")
+  tab.click("Edit")
+  tab.type("Written in", "Quill")
+  tab.press("enter")
+  wait(2s)
+  expect tab.count(css(".steps li")) == 5 and tab.count(css(".block.ahead")) == 0
 }
