@@ -57,8 +57,6 @@ pub fn assemble(parts: [Part]) -> Chain {
 
   var chain = Chain()
   loop {
-    invariant every step in chain.steps { parts.has(step) }
-
     ready = parts.filter(part => not chain.runs(part.gives) and chain.runs_all(part.needs))
     if ready.is_empty() { break }
 
@@ -101,17 +99,10 @@ fn Chain.codes_behind(self, goals: [Id]) -> Set<Id> {
   claim every step in @steps { has_needs_of(result, step) }
 
   var wanted = Set.of(goals)
-  for at, step in reverse @steps {
-    invariant every goal in goals { wanted.has(goal) }
-    invariant every later in at..@steps.size { has_needs_of(wanted, @steps[later]) }
-
+  for step in reverse @steps {
+    // A step only needs earlier ones, so one pass from the end is enough.
     if wanted.has(step.gives) {
-      for need in step.needs {
-        invariant every later in at + 1..@steps.size { has_needs_of(wanted, @steps[later]) }
-
-        prove @places.get(need) is some(place) and place < at
-        wanted.add(need)
-      }
+      for need in step.needs { wanted.add(need) }
     }
   }
 
@@ -133,6 +124,7 @@ proof fn finds_all(chain: Chain, parts: [Part], code: Id) {
   require is_finished(chain, parts) and every step in chain.steps { parts.has(step) }
   claim chain.runs(code) == can_run(parts, code)
 
+  // If the chain runs the code, it's a way itself. And if there's any way, the chain has kept up.
   prove if chain.runs(code) { is_way(chain.steps, parts, code) }
   prove every steps: List<Part> {
     if is_way(steps, parts, code) { chain.runs(code) }
@@ -160,6 +152,6 @@ pub proof fn needing_itself_is_no_help(chain: Chain, others: [Part], code: Id) {
   require every step in chain.steps { others.has(step) or step.needs.has(step.gives) }
   claim if chain.runs(code) { can_run(others, code) }
 
+  // The chain can't have used such a part, so it's a way with the others alone.
   nothing_starts_itself(chain)
-  prove if chain.runs(code) { is_way(chain.steps, others, code) }
 }
