@@ -1,4 +1,7 @@
 // Small generated museums, and other things that several files' tests use.
+import json
+import random
+import ./chain { Id }
 import ./item { Emulator, Exhibit, Item, Role, Translator }
 import ./museum { Museum }
 import ./sample
@@ -32,6 +35,38 @@ pub fn museum_of(sketches: [Sketch]) -> Museum {
 
   museum
 }
+
+// A museum as a file might hold it. Any of its machines may work, and the seed decides its ids and
+// the order of its items.
+pub data Plan { sketches: List<Sketch>, gone: (Bool, Bool, Bool), seed: u32 }
+
+pub fn Plan.museum(self) -> Museum {
+  var items = museum_of(@sketches).items
+  for at, is_gone in [@gone.0, @gone.1, @gone.2] { items[at].is_lost = is_gone }
+
+  // The ids have gaps, and include 0 and negative numbers.
+  var rng = random.new(@seed), ids = List.filled_by(items.size, at => 2 * at - 10)
+  rng.shuffle(edit ids)
+  items = items.map(entry => renumbered(entry, id => ids[id - 1]))
+  rng.shuffle(edit items)
+  json.try_decode<Museum>(file_of(items)) else panic("the plan isn't a museum")
+}
+
+fn renumbered(entry: Item, new_id: fn(Id) -> Id) -> Item {
+  role: Role = match entry.role {
+    :exhibit(exhibit) => :exhibit(Exhibit { written_in: new_id(exhibit.written_in) })
+    :translator(tool) => :translator(
+      Translator { from: new_id(tool.from), to: new_id(tool.to), written_in: new_id(tool.written_in) }
+    )
+    :emulator(tool) =>
+      :emulator(Emulator { imitates: new_id(tool.imitates), written_in: new_id(tool.written_in) })
+    :language | :machine => entry.role
+  }
+
+  Item { ..entry, id: new_id(entry.id), role }
+}
+
+pub fn file_of(items: List<Item>) -> Text { "\{\"items\":{json.encode(items)}}" }
 
 pub fn add(edit museum: Museum, role: Role, is_lost: Bool) {
   id = museum.unused_id()

@@ -1,37 +1,26 @@
-import ./helpers { Sketch, museum_of, names }
+import ./by_hand { at_hand, running_exhibits }
+import ./helpers { Plan, Sketch, museum_of, names }
 import ./sample
 
-// A model that works as a curator would, and shares nothing with the chain. It keeps a shelf of
-// copies, each a program in some code, and translates and emulates until nothing new turns up.
-fn run_by_hand(museum: Museum, found: Id?) -> List<Item> {
-  at_hand = museum.items.filter(entry => not entry.is_lost or entry.id == found)
-  var machines = Set.of(at_hand.filter(entry => entry.role is :machine).map(entry => entry.id))
-  var shelf = Set.of(at_hand.filter_map(entry => (entry.id, try entry.written_in())))
-  loop {
-    size_before = machines.size + shelf.size
-    running = at_hand.filter(entry => machines.any(code => shelf.has((entry.id, code))))
-    for tool in running {
-      if tool.role is :emulator(emulator) { machines.add(emulator.imitates) }
-      :translator(translator) = tool.role else continue
-      for program in at_hand {
-        if shelf.has((program.id, translator.from)) { shelf.add((program.id, translator.to)) }
-      }
-    }
+fn check_scores(museum: Museum) {
+  today = assemble(museum.parts())
+  running = running_exhibits(at_hand(museum.items))
+  expect museum.items.filter(entry => is_running_exhibit(entry, today)) == running
 
-    if machines.size + shelf.size == size_before {
-      return running.filter(entry => entry.role is :exhibit(_))
-    }
-  }
+  rows = museum.items.filter(by_hand.is_lost_tool).map(tool => {
+    once_found = running_exhibits(at_hand(museum.items, found: [tool.id]))
+    Wanted { tool, revives: once_found.filter(entry => not running.has(entry)) }
+  })
+
+  expect most_wanted(museum) == rows.sorted_by(row => -row.revives.size)
 }
 
 test "scores match what a curator would get by hand" (sketches: List<Sketch>) {
-  museum = museum_of(sketches)
-  today = assemble(museum.parts())
-  running = run_by_hand(museum, none)
-  expect museum.items.filter(entry => is_running_exhibit(entry, today)) == running
-  for row in most_wanted(museum) {
-    expect row.revives == run_by_hand(museum, row.tool.id).filter(entry => not running.has(entry))
-  }
+  check_scores(museum_of(sketches))
+}
+
+test "so they do whichever machines work, and however the items are listed" (plan: Plan) {
+  check_scores(plan.museum())
 }
 
 test "the sample's lost tools are ranked" {

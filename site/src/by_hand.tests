@@ -1,0 +1,44 @@
+// A model that works as a curator would. It reads an item's fields and calls none of the page's
+// functions, so that it can't share their mistakes.
+import ./chain { Id }
+import ./item { Item }
+
+pub fn is_lost_tool(entry: Item) -> Bool {
+  entry.is_lost and entry.role is :translator(_) | :emulator(_)
+}
+
+// The items that aren't lost, and those that have been found.
+pub fn at_hand(items: [Item], found: [Id] = []) -> List<Item> {
+  items.filter(entry => not entry.is_lost or found.has(entry.id))
+}
+
+fn source_of(entry: Item) -> Id? {
+  match entry.role {
+    :exhibit(exhibit) => exhibit.written_in
+    :translator(translator) => translator.written_in
+    :emulator(emulator) => emulator.written_in
+    :language | :machine => none
+  }
+}
+
+// It keeps a shelf of copies, each a program in some code, and translates and emulates until
+// nothing new turns up.
+pub fn running_exhibits(items: [Item]) -> List<Item> {
+  var machines = Set.of(items.filter(entry => entry.role is :machine).map(entry => entry.id))
+  var shelf = Set.of(items.filter_map(entry => (entry.id, try source_of(entry))))
+  loop {
+    size_before = machines.size + shelf.size
+    running = items.filter(entry => machines.any(code => shelf.has((entry.id, code))))
+    for tool in running {
+      if tool.role is :emulator(emulator) { machines.add(emulator.imitates) }
+      :translator(translator) = tool.role else continue
+      for program in items {
+        if shelf.has((program.id, translator.from)) { shelf.add((program.id, translator.to)) }
+      }
+    }
+
+    if machines.size + shelf.size == size_before {
+      return running.filter(entry => entry.role is :exhibit(_))
+    }
+  }
+}
