@@ -55,9 +55,11 @@ pub fn Plan.museum(self) -> Museum {
 fn renumbered(entry: Item, new_id: fn(Id) -> Id) -> Item {
   role: Role = match entry.role {
     :exhibit(exhibit) => :exhibit(Exhibit { written_in: new_id(exhibit.written_in) })
-    :translator(tool) => :translator(
-      Translator { from: new_id(tool.from), to: new_id(tool.to), written_in: new_id(tool.written_in) }
-    )
+    :translator(tool) => :translator(Translator {
+      from: new_id(tool.from),
+      to: new_id(tool.to),
+      written_in: new_id(tool.written_in),
+    })
     :emulator(tool) =>
       :emulator(Emulator { imitates: new_id(tool.imitates), written_in: new_id(tool.written_in) })
     :language | :machine => entry.role
