@@ -42,3 +42,20 @@ pub fn running_exhibits(items: [Item]) -> List<Item> {
     }
   }
 }
+
+// If this is a tool for the code, these are the codes that it waits for.
+pub fn needs_to_run(tool: Item, code: Id) -> List<Id>? {
+  match tool.role {
+    :translator(it) if it.from == code => [it.written_in, it.to]
+    :emulator(it) if it.imitates == code => [it.written_in]
+    else => none
+  }
+}
+
+// Tries every stack up to this height.
+pub fn has_stack(items: [Item], code: Id, height: Int) -> Bool {
+  height > 0 and items.any(entry => {
+    needs = needs_to_run(entry, code) else return entry.role is :machine and entry.id == code
+    needs.all(need => has_stack(items, need, height - 1))
+  })
+}

@@ -36,6 +36,31 @@ pub spec fn can_run(parts: [Part], code: Id) -> Bool {
   any steps: List<Part> { is_way(steps, parts, code) }
 }
 
+// Whether the parts can run the code with a stack that's at most this many parts high.
+pub spec fn runs_within(parts: [Part], code: Id, height: Int) -> Bool {
+  height > 0 and any part in parts {
+    part.gives == code and every need in part.needs { runs_within(parts, need, height - 1) }
+  }
+}
+
+// No other choice among the parts would run any of the chain's codes by a lower stack.
+pub spec fn is_lowest(chain: Chain, parts: [Part]) -> Bool {
+  every step in chain.steps {
+    every height: Int {
+      if runs_within(parts, step.gives, height) { runs_within(chain.steps, step.gives, height) }
+    }
+  }
+}
+
+// However low a stack can run this step's code, this step can be the top of one that's as low.
+pub spec fn tops_a_lowest_stack(step: Part, parts: [Part]) -> Bool {
+  every height: Int {
+    if runs_within(parts, step.gives, height) {
+      every need in step.needs { runs_within(parts, need, height - 1) }
+    }
+  }
+}
+
 fn Chain.new() -> Chain { Chain { steps: [], places: Map() } }
 
 pub fn Chain.runs(self, code: Id) -> Bool { @places.has(code) }
@@ -54,17 +79,33 @@ fn Chain.add(edit self, part: Part) {
 pub fn assemble(parts: [Part]) -> Chain {
   claim every step in result.steps { parts.has(step) }
   claim every code: Id { result.runs(code) == can_run(parts, code) }
+  claim every step in result.steps { tops_a_lowest_stack(step, parts) }
 
   var chain = Chain()
+  spec var rounds = 0
   loop {
+    invariant rounds >= 0 and has_reached(chain, parts, rounds)
+    invariant every step in chain.steps { tops_a_lowest_stack(step, parts) }
+
     ready = parts.filter(part => not chain.runs(part.gives) and chain.runs_all(part.needs))
     if ready.is_empty() { break }
 
-    for part in ready {
-      invariant every step in chain.steps { parts.has(step) }
+    spec before = chain
+    prove every part in ready { tops_a_lowest_stack(part, parts) } by {
+      first_ready_is_lowest(before, parts, rounds, part)
+    }
+
+    for at, part in ready {
+      invariant every step in chain.steps { parts.has(step) and tops_a_lowest_stack(step, parts) }
+      invariant every code: Id {
+        chain.runs(code) == (before.runs(code) or any done in 0..at { ready[done].gives == code })
+      }
 
       if not chain.runs(part.gives) { chain.add(part) }
     }
+
+    proof a_round_adds_a_row(before, chain, parts, rounds)
+    spec rounds += 1
   }
 
   prove every code: Id { chain.runs(code) == can_run(parts, code) } by {
@@ -154,4 +195,83 @@ pub proof fn needing_itself_is_no_help(chain: Chain, others: [Part], code: Id) {
 
   // The chain can't have used such a part, so it's a way with the others alone.
   nothing_starts_itself(chain)
+}
+
+// The chain runs just the codes that a stack of this height can.
+spec fn has_reached(chain: Chain, parts: [Part], height: Int) -> Bool {
+  every code: Id { chain.runs(code) == runs_within(parts, code, height) }
+}
+
+proof fn fits_any_higher(parts: [Part], code: Id, low: Int, high: Int) {
+  require low <= high
+  claim if runs_within(parts, code, low) { runs_within(parts, code, high) }
+
+  if low > 0 {
+    prove every need: Id {
+      if runs_within(parts, need, low - 1) { runs_within(parts, need, high - 1) }
+    } by {
+      fits_any_higher(parts, need, low - 1, high - 1)
+    }
+  }
+}
+
+proof fn first_ready_is_lowest(chain: Chain, parts: [Part], rounds: Int, part: Part) {
+  require has_reached(chain, parts, rounds)
+  require chain.runs_all(part.needs) and not chain.runs(part.gives)
+  claim tops_a_lowest_stack(part, parts)
+
+  prove every height: Int {
+    if runs_within(parts, part.gives, height) {
+      every need in part.needs { runs_within(parts, need, height - 1) }
+    }
+  } by {
+    if height <= rounds { fits_any_higher(parts, part.gives, height, rounds) }
+    prove every need in part.needs { runs_within(parts, need, height - 1) } by {
+      fits_any_higher(parts, need, rounds, height - 1)
+    }
+  }
+}
+
+proof fn a_round_adds_a_row(before: Chain, after: Chain, parts: [Part], rounds: Int) {
+  require rounds >= 0 and has_reached(before, parts, rounds)
+  require every code: Id {
+    after.runs(code)
+      == (before.runs(code)
+        or any part in parts { part.gives == code and before.runs_all(part.needs) })
+  }
+
+  claim has_reached(after, parts, rounds + 1)
+
+  prove every code: Id { after.runs(code) == runs_within(parts, code, rounds + 1) } by {
+    fits_any_higher(parts, code, rounds, rounds + 1)
+  }
+}
+
+// A chain of such steps runs each of its codes by a stack as low as any that the parts allow.
+proof fn is_as_low_as_any(chain: Chain, parts: [Part], code: Id, height: Int) {
+  require every step in chain.steps { tops_a_lowest_stack(step, parts) }
+  claim if chain.runs(code) and runs_within(parts, code, height) {
+    runs_within(chain.steps, code, height)
+  }
+
+  if height > 0 and chain.places.get(code) is some(at) {
+    prove every need in chain.steps[at].needs {
+      if runs_within(parts, need, height - 1) { runs_within(chain.steps, need, height - 1) }
+    } by {
+      is_as_low_as_any(chain, parts, need, height - 1)
+    }
+  }
+}
+
+pub proof fn lowest_steps_make_a_lowest_chain(chain: Chain, parts: [Part]) {
+  require every step in chain.steps { tops_a_lowest_stack(step, parts) }
+  claim is_lowest(chain, parts)
+
+  prove every step in chain.steps {
+    every height: Int {
+      if runs_within(parts, step.gives, height) { runs_within(chain.steps, step.gives, height) }
+    }
+  } by {
+    is_as_low_as_any(chain, parts, step.gives, height)
+  }
 }

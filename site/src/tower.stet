@@ -41,12 +41,19 @@ pub fn build(museum: Museum, subject: Item, found: [Id]) -> Tower {
       and every step in shown.steps { museum.parts(found: found).has(step) }
   }
 
+  // Of several chains, the one with the lowest stack is shown.
+  claim if result.steps is some(shown) { chain.is_lowest(shown, museum.parts(found: found)) }
+
   started = assemble(museum.parts(found: found))
   goals = subject.goals()
   var builder = Builder { museum, subject, started }
   builder.add_subject()
 
   steps = if started.runs_all(goals) { started.only_for(goals) } else { none }
+  proof if steps is some(shown) {
+    chain.lowest_steps_make_a_lowest_chain(shown, museum.parts(found: found))
+  }
+
   Tower { blocks: builder.blocks, columns: builder.columns, steps }
 }
 

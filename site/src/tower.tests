@@ -1,4 +1,5 @@
-import ./helpers { Code, Sketch, museum_of, named }
+import ./by_hand { at_hand, has_stack }
+import ./helpers { Code, Plan, Sketch, museum_of, named }
 import ./item { Translator }
 import ./sample
 
@@ -40,6 +41,10 @@ expect picture("Ouroboros") == ["Ouroboros", "Paper Heron", "Slatemill", "circul
 expect picture("Mirror Chess")
   == ["Mirror Chess", "Elder Twin", "Younger Twin", "Slatemill, Slatemill", "circular, Lantern 9"]
 
+fn stands_on(foot: Foot, block: Block) -> Bool {
+  block.row == foot.row and block.sockets.has(foot.x)
+}
+
 fn check_tower(museum: Museum, subject: Item, found: [Id]) {
   built = build(museum, subject, found)
   expect built.gaps().is_empty() == (built.steps is not none)
@@ -54,7 +59,7 @@ fn check_tower(museum: Museum, subject: Item, found: [Id]) {
     }
 
     for foot in block.feet {
-      under = built.blocks.filter(other => other.row == foot.row and other.sockets.has(foot.x))
+      under = built.blocks.filter(other => stands_on(foot, other))
       expect under.size == 1 and under[0].gives == foot.code and under[0].row < block.row
       expect under[0].is_ready or not block.is_ready
       if built.step_of(block) is some(step) {
@@ -72,6 +77,30 @@ test "every foot stands on an earlier block that gives its code" (
   for subject in [museum.item(code), museum.items[museum.items.size - 1]] {
     check_tower(museum, subject, [])
     check_tower(museum, subject, museum.lost_tools().map(tool => tool.id))
+  }
+}
+
+// How high a block would stand if every repeated stack were drawn in full.
+fn full_height(built: Tower, block: Block) -> Int {
+  if block.piece is :repeat(id) {
+    drawn = built.blocks.first_where(other => other.piece == :item(id)) else panic("it's not drawn")
+    return full_height(built, drawn)
+  }
+
+  under = built.blocks.filter(other => block.feet.any(foot => stands_on(foot, other)))
+  1 + (under.map(other => full_height(built, other)).max() else 0)
+}
+
+test "no stack is lower than the one that's drawn" (plan: Plan, finds_all: Bool) {
+  museum = plan.museum()
+  found = museum.lost_tools().filter(_ => finds_all).map(tool => tool.id)
+  usable = at_hand(museum.items, found: found)
+  for subject in museum.items.filter(entry => entry.role is :machine | :language) {
+    built = build(museum, subject, found)
+    for block in built.blocks.filter(it => it.is_ready) {
+      (code, height) = (block.gives else continue, full_height(built, block))
+      expect has_stack(usable, code, height) and not has_stack(usable, code, height - 1)
+    }
   }
 }
 
