@@ -197,6 +197,20 @@ pub proof fn needing_itself_is_no_help(chain: Chain, others: [Part], code: Id) {
   nothing_starts_itself(chain)
 }
 
+// Another part never stops anything from running.
+pub proof fn more_parts_run_more(fewer: [Part], more: [Part]) {
+  require every part in fewer { more.has(part) }
+  claim every code: Id {
+    if can_run(fewer, code) { can_run(more, code) }
+  }
+
+  prove every code: Id {
+    every steps: List<Part> {
+      if is_way(steps, fewer, code) { is_way(steps, more, code) }
+    }
+  }
+}
+
 // The chain runs just the codes that a stack of this height can.
 spec fn has_reached(chain: Chain, parts: [Part], height: Int) -> Bool {
   every code: Id { chain.runs(code) == runs_within(parts, code, height) }

@@ -47,7 +47,11 @@ pub fn Museum.of_kind(self, kind: Kind) -> List<Item> {
   @items.filter(entry => entry.kind() == kind)
 }
 
-pub fn Museum.lost_tools(self) -> List<Item> { @items.filter(entry => entry.is_lost_tool()) }
+pub fn Museum.lost_tools(self) -> List<Item> {
+  claim result == @items.filter(entry => entry.is_lost and entry.role is :translator(_) | :emulator(_))
+
+  @items.filter(entry => entry.is_lost_tool())
+}
 
 pub fn Museum.unused_id(self) -> Id {
   used = Set.of(@items.map(entry => entry.id))

@@ -13,6 +13,15 @@ spec fn would_run(museum: Museum, found: [Id], goals: [Id]) -> Bool {
   every goal in goals { can_run(museum.parts(found: found), goal) }
 }
 
+// Whether the goals couldn't be run if this one of the finds were left out.
+spec fn is_needed(museum: Museum, finds: [Id], id: Id, goals: [Id]) -> Bool {
+  every others: List<Id> {
+    if every other in others { finds.has(other) and other != id } {
+      not would_run(museum, others, goals)
+    }
+  }
+}
+
 fn is_enough(museum: Museum, found: [Id], goals: [Id]) -> Bool {
   claim result == would_run(museum, found, goals)
 
@@ -31,6 +40,11 @@ pub fn find(museum: Museum, goals: [Id]) -> Prospect {
       and every id in everything { not would_run(museum, [id], goals) }
   }
 
+  // Nobody is sent looking for what isn't a lost tool, or for one that the rest could do without.
+  claim if result is :all_of(tools) {
+    every id in tools { everything.has(id) and is_needed(museum, tools, id, goals) }
+  }
+
   claim if result is :out_of_reach { not would_run(museum, everything, goals) }
 
   if is_enough(museum, [], goals) { return :runs_today }
@@ -46,11 +60,22 @@ pub fn find(museum: Museum, goals: [Id]) -> Prospect {
 fn without_spares(museum: Museum, tools: [Id], goals: [Id]) -> List<Id> {
   proved require would_run(museum, tools, goals)
   claim would_run(museum, result, goals)
+  claim every id in result { tools.has(id) and is_needed(museum, result, id, goals) }
 
   var kept: List<Id> = tools
-  for spare in tools {
+  for at, spare in tools {
+    invariant would_run(museum, kept, goals)
+    invariant every id in kept { tools.has(id) }
+    invariant every id in tools[..at] {
+      if kept.has(id) { is_needed(museum, kept, id, goals) }
+    }
+
     fewer = kept.filter(id => id != spare)
-    if is_enough(museum, fewer, goals) { kept = fewer }
+    if is_enough(museum, fewer, goals) {
+      kept = fewer
+    } else {
+      proof fewer_finds_are_no_better(museum, kept, fewer, spare, goals)
+    }
   }
 
   kept
@@ -62,5 +87,19 @@ pub fn Prospect.rescues(self) -> List<List<Id>> {
     :any_of(tools) => tools.map(id => [id])
     :all_of(tools) => [tools]
     :runs_today | :out_of_reach => []
+  }
+}
+
+proof fn fewer_finds_are_no_better(museum: Museum, finds: [Id], rest: [Id], id: Id, goals: [Id]) {
+  require every other in finds { other == id or rest.has(other) }
+  require not would_run(museum, rest, goals)
+  claim is_needed(museum, finds, id, goals)
+
+  prove every others: List<Id> {
+    if every other in others { finds.has(other) and other != id } {
+      not would_run(museum, others, goals)
+    }
+  } by {
+    chain.more_parts_run_more(museum.parts(found: others), museum.parts(found: rest))
   }
 }

@@ -1,4 +1,5 @@
-import ./helpers { Code, Sketch, museum_of, named }
+import ./by_hand { at_hand, running_exhibits }
+import ./helpers { Code, Plan, Sketch, museum_of, named }
 import ./sample
 
 fn for_sample(name: Str) -> Prospect {
@@ -22,4 +23,29 @@ test "no tool of a set can be left out" (sketches: List<Sketch>, goal: Code, oth
     expect museum.item(spare).is_lost_tool()
     expect not is_enough(museum, tools.filter(id => id != spare), [goal, other_goal])
   }
+}
+
+test "the advice on an exhibit holds when it's tried by hand" (plan: Plan) {
+  museum = plan.museum()
+  lost = museum.items.filter(by_hand.is_lost_tool).map(tool => tool.id)
+  for code in museum.items.filter(entry => entry.role is :machine | :language) {
+    outlook = find(museum, [code.id])
+    expect (outlook is :runs_today) == lights_up(museum, [], code.id)
+    expect (outlook is :out_of_reach) == not lights_up(museum, lost, code.id)
+    if outlook is :any_of(tools) {
+      expect tools == lost.filter(id => lights_up(museum, [id], code.id))
+    }
+
+    for finds in outlook.rescues() {
+      expect finds == lost.filter(id => finds.has(id)) and lights_up(museum, finds, code.id)
+      for spare in finds {
+        expect not lights_up(museum, finds.filter(id => id != spare), code.id)
+      }
+    }
+  }
+}
+
+fn lights_up(museum: Museum, found: [Id], code: Id) -> Bool {
+  running_exhibits(at_hand(museum.items, found: found))
+    .any(entry => entry.role is :exhibit(exhibit) and exhibit.written_in == code)
 }
