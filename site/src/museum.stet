@@ -1,6 +1,6 @@
 // The catalogue, and the ways to change it.
 import json { Json }
-import ./chain { Id, Part }
+import ./chain { Id, Part, can_run }
 import ./item { Item, Kind }
 
 // Every score is worked out again after each change. This limit keeps that quick, and stops a huge
@@ -18,6 +18,18 @@ pub Museum is Json
 
 pub type Refusal = broken_reference | changed_kind | still_mentioned | full
 
+// All that the entry names is a listed language or machine, and only a machine is imitated.
+pub spec fn refers_to_listed(entry: Item, items: [Item]) -> Bool {
+  (every code: Id {
+    if entry.mentions(code) {
+      any other in items { other.id == code and other.role is :language | :machine }
+    }
+  })
+    and if entry.role is :emulator(tool) {
+      any other in items { other.id == tool.imitates and other.role is :machine }
+    }
+}
+
 fn has_code(items: [Item], id: Id) -> Bool {
   items.any(entry => entry.id == id and entry.kind().is_code())
 }
@@ -27,6 +39,12 @@ fn has_machine(items: [Item], id: Id) -> Bool {
 }
 
 fn fits(entry: Item, items: [Item]) -> Bool {
+  claim result == refers_to_listed(entry, items)
+
+  // These name the codes for the prover to try.
+  prove if entry.written_in() is some(code) { entry.mentions(code) }
+  prove if entry.role is :translator(tool) { entry.mentions(tool.from) and entry.mentions(tool.to) }
+
   match entry.role {
     :exhibit(exhibit) => has_code(items, exhibit.written_in)
     :translator(tool) =>
@@ -38,7 +56,11 @@ fn fits(entry: Item, items: [Item]) -> Bool {
 
 pub fn Museum.new() -> Museum { Museum { items: [] } }
 
-pub fn Museum.get(self, id: Id) -> Item? { @items.first_where(entry => entry.id == id) }
+pub fn Museum.get(self, id: Id) -> Item? {
+  claim every entry: Item { (result == entry) == (@items.has(entry) and entry.id == id) }
+
+  @items.first_where(entry => entry.id == id)
+}
 
 // For an id that came from this museum.
 pub fn Museum.item(self, id: Id) -> Item { @get(id) else panic("no item has the id {id}") }
@@ -48,12 +70,15 @@ pub fn Museum.of_kind(self, kind: Kind) -> List<Item> {
 }
 
 pub fn Museum.lost_tools(self) -> List<Item> {
-  claim result == @items.filter(entry => entry.is_lost and entry.role is :translator(_) | :emulator(_))
+  claim result
+    == @items.filter(entry => entry.is_lost and entry.role is :translator(_) | :emulator(_))
 
   @items.filter(entry => entry.is_lost_tool())
 }
 
 pub fn Museum.unused_id(self) -> Id {
+  claim every entry in @items { entry.id != result }
+
   used = Set.of(@items.map(entry => entry.id))
   var id = 1
   while used.has(id) { id += 1 }
@@ -73,8 +98,19 @@ pub fn Museum.parts(self, found: [Id] = []) -> List<Part> {
 
 // Adds an item, or replaces the one that has its id.
 pub fn Museum.put(edit self, entry: Item) {
+  spec is_new = every other in old @items { other.id != entry.id }
+  spec keeps_kind = every other in old @items {
+    other.id != entry.id or other.kind() == entry.kind()
+  }
+
+  spec has_room = not is_new or old @items.size < max_items
+  claim succeeds == (fits(entry, old @items) and keeps_kind and has_room)
   claim if fails { identical(self, old self) } else { @items.has(entry) }
   claim every other in old @items { other.id == entry.id or @items.has(other) }
+  claim if succeeds and is_new { @items == old @items + [entry] }
+  claim if succeeds and not is_new {
+    @items == (old @items).map(other => if other.id == entry.id { entry } else { other })
+  }
 
   if not fits(entry, @items) { fail Refusal.broken_reference }
   at = @items.find_where(other => other.id == entry.id) else {
@@ -86,7 +122,16 @@ pub fn Museum.put(edit self, entry: Item) {
   @items[at] = entry
 }
 
+// The items with these ids have this mark, and nothing else has changed.
+pub spec fn is_marked(before: Museum, after: Museum, ids: [Id], is_lost: Bool) -> Bool {
+  after.items.size == before.items.size and every at, entry in before.items {
+    after.items[at] == if ids.has(entry.id) { Item { ..entry, is_lost } } else { entry }
+  }
+}
+
 pub fn Museum.set_lost(edit self, ids: [Id], is_lost: Bool) {
+  claim is_marked(old self, self, ids, is_lost)
+
   for edit entry in @items {
     if ids.has(entry.id) { entry.is_lost = is_lost }
   }
@@ -99,4 +144,15 @@ pub fn Museum.remove(edit self, id: Id) {
 
   if @items.any(other => other.mentions(id)) { fail Refusal.still_mentioned }
   @items.retain(other => other.id != id)
+}
+
+// Marking items as found leaves just the parts that supposing them found did.
+pub proof fn marking_is_as_supposed(before: Museum, after: Museum, ids: [Id]) {
+  require is_marked(before, after, ids, false)
+  claim every code: Id {
+    can_run(after.parts(), code) == can_run(before.parts(found: ids), code)
+  }
+
+  chain.more_parts_run_more(after.parts(), before.parts(found: ids))
+  chain.more_parts_run_more(before.parts(found: ids), after.parts())
 }

@@ -1,7 +1,7 @@
 // Which exhibits run, and which lost tools are most worth looking for.
 import ./chain { Chain, Id, Part, assemble, can_run }
 import ./item { Item }
-import ./museum { Museum }
+import ./museum { Museum, is_marked, marking_is_as_supposed }
 
 // A lost tool's score is the number of exhibits in `revives`.
 pub data Wanted { tool: Item, revives: List<Item> }
@@ -14,6 +14,8 @@ pub spec fn is_revived(entry: Item, before: [Part], after: [Part]) -> Bool {
 }
 
 pub fn is_running_exhibit(entry: Item, started: Chain) -> Bool {
+  claim result == (entry.role is :exhibit(_) and started.runs_all(entry.goals()))
+
   entry.role is :exhibit(exhibit) and started.runs(exhibit.written_in)
 }
 
@@ -64,4 +66,22 @@ pub fn most_wanted(museum: Museum) -> List<Wanted> {
   var rows = museum.lost_tools().map(tool => score(museum, today, tool))
   rows.sort_by(row => -row.revives.size)
   rows
+}
+
+// Marking a tool as found lights exactly the exhibits in its score, and darkens none. The two
+// conditions are what `most_wanted` and `Museum.set_lost` claim.
+pub proof fn a_find_keeps_its_promise(before: Museum, after: Museum, row: Wanted) {
+  require is_exact(row, before) and is_marked(before, after, [row.tool.id], false)
+  claim every entry in before.items {
+    is_lit(entry, after) == (is_lit(entry, before) or row.revives.has(entry))
+  }
+
+  claim every entry in row.revives { not is_lit(entry, before) }
+
+  marking_is_as_supposed(before, after, [row.tool.id])
+  chain.more_parts_run_more(before.parts(), before.parts(found: [row.tool.id]))
+}
+
+spec fn is_lit(entry: Item, museum: Museum) -> Bool {
+  entry.role is :exhibit(exhibit) and can_run(museum.parts(), exhibit.written_in)
 }

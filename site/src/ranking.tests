@@ -23,6 +23,19 @@ test "so they do whichever machines work, and however the items are listed" (pla
   check_scores(plan.museum())
 }
 
+test "marking a tool as found lights its exhibits, and marking it lost undoes that" (plan: Plan) {
+  before = plan.museum()
+  ran = running_exhibits(at_hand(before.items))
+  for row in most_wanted(before) {
+    var after = copy before
+    after.set_lost([row.tool.id], false)
+    expect running_exhibits(at_hand(after.items))
+      == before.items.filter(entry => ran.has(entry) or row.revives.has(entry))
+    after.set_lost([row.tool.id], true)
+    expect after == before
+  }
+}
+
 test "the sample's lost tools are ranked" {
   rows = most_wanted(sample.collection())
   expect rows.map(row => "{row.tool.name} {row.revives.size}") == [
