@@ -59,3 +59,6 @@ pub fn has_stack(items: [Item], code: Id, height: Int) -> Bool {
     needs.all(need => has_stack(items, need, height - 1))
   })
 }
+
+// A generated museum has an exhibit in every code, so its exhibits show which codes run.
+pub fn running_codes(items: [Item]) -> List<Id> { running_exhibits(items).filter_map(source_of) }

@@ -1,4 +1,4 @@
-import ./by_hand { at_hand, running_exhibits }
+import ./by_hand { at_hand, running_codes }
 import ./helpers { Code, Plan, Sketch, museum_of, named }
 import ./sample
 
@@ -46,6 +46,5 @@ test "the advice on an exhibit holds when it's tried by hand" (plan: Plan) {
 }
 
 fn lights_up(museum: Museum, found: [Id], code: Id) -> Bool {
-  running_exhibits(at_hand(museum.items, found: found))
-    .any(entry => entry.role is :exhibit(exhibit) and exhibit.written_in == code)
+  running_codes(at_hand(museum.items, found: found)).has(code)
 }
