@@ -11,6 +11,34 @@ pub type Gap =
   | circular  // The code is needed in order to run that same code.
   | unserved  // No surviving tool or working machine is a way to run it.
 
+// What makes each reason true. The subject counts as a tool even if it's lost, since it's drawn.
+spec fn Gap.is_true(self, code: Id, museum: Museum, subject: Item) -> Bool {
+  match self {
+    :circular => hangs_on(museum, subject, code, code)
+    :unserved => every entry in museum.items { entry.is_lost or not entry.makes_run(code) }
+  }
+}
+
+// Whether a tool for the upper code waits for the lower one, itself or through other tools.
+spec fn hangs_on(museum: Museum, subject: Item, upper: Id, lower: Id) -> Bool {
+  any links: Links { hangs_by(museum, subject, upper, lower, links.count) }
+}
+
+spec data Links { count: Int }
+
+spec fn hangs_by(museum: Museum, subject: Item, upper: Id, lower: Id, links: Int) -> Bool {
+  if links <= 1 { return is_link(museum, subject, upper, lower) }
+  any middle: Id {
+    hangs_by(museum, subject, upper, middle, links - 1) and is_link(museum, subject, middle, lower)
+  }
+}
+
+spec fn is_link(museum: Museum, subject: Item, upper: Id, lower: Id) -> Bool {
+  any tool in museum.items {
+    (not tool.is_lost or tool == subject) and tool.makes_run(upper) and tool.waits_for(lower)
+  }
+}
+
 pub type Piece =
   | item(Id)
   | any_program  // It stands on top when the subject is a language or a machine.
@@ -44,7 +72,24 @@ pub fn build(museum: Museum, subject: Item, found: [Id]) -> Tower {
   // Of several chains, the one with the lowest stack is shown.
   claim if result.steps is some(shown) { chain.is_lowest(shown, museum.parts(found: found)) }
 
+  // There's only a gap where a code can't be run, and the reason that's given for it is true.
+  claim every block in result.blocks {
+    if block.piece is :gap(why) and museum.items.has(subject) {
+      block.gives is some(code)
+        and not chain.can_run(museum.parts(found: found), code)
+        and why.is_true(code, museum, subject)
+    }
+  }
+
   started = assemble(museum.parts(found: found))
+  prove every entry in museum.items {
+    if entry.role is :machine and not entry.is_lost { started.runs(entry.id) }
+  } by {
+    if entry.part() is some(part) {
+      prove chain.is_way([part], museum.parts(found: found), entry.id)
+    }
+  }
+
   goals = subject.goals()
   var builder = Builder { museum, subject, started }
   builder.add_subject()
@@ -73,6 +118,13 @@ pub fn Tower.step_of(self, block: Block) -> Int? {
 
 // Each code that has a gap under it, once.
 pub fn Tower.gaps(self) -> List<(Id, Gap)> {
+  claim every code: Id {
+    every why: Gap {
+      result.has((code, why))
+        == any block in @blocks { block.piece == :gap(why) and block.gives == code }
+    }
+  }
+
   var found = List<(Id, Gap)>()
   for block in @blocks {
     if block.piece is :gap(gap) and block.gives is some(code) and not found.has((code, gap)) {
@@ -94,15 +146,62 @@ type Builder {
   // width with each translator.
   large: Set<Id> = Set(),
 }
+  claim every step in @started.steps {
+    any entry in @museum.items { entry.part() == step }
+  }
+  claim every entry in @museum.items {
+    if entry.role is :machine and not entry.is_lost { @started.runs(entry.id) }
+  }
+  claim every block in @blocks {
+    if block.piece is :gap(why) {
+      block.gives is some(code) and may_show(why, code, @museum, @subject, @started)
+    }
+  }
+
+spec fn may_show(why: Gap, code: Id, museum: Museum, subject: Item, started: Chain) -> Bool {
+  if museum.items.has(subject) {
+    not started.runs(code) and why.is_true(code, museum, subject)
+  }
+}
+
+spec fn Builder.has_task_of(self, other: Builder) -> Bool {
+  identical(@museum, other.museum)
+    and identical(@subject, other.subject)
+    and identical(@started, other.started)
+}
+
+// Under a code that runs there are only earlier steps. One that doesn't run hangs on each code
+// under it that doesn't either, and so does the code that the subject is a tool for.
+spec fn is_under(code: Id, waiting: [Id], museum: Museum, subject: Item, started: Chain) -> Bool {
+  (every upper in waiting {
+    if started.places.get(upper) is some(later) {
+      started.places.get(code) is some(place) and place < later
+    } else {
+      started.runs(code) or hangs_on(museum, subject, upper, code)
+    }
+  })
+    and if museum.items.has(subject) and subject.kind().is_tool() and subject.gives() is some(top) {
+      started.runs(code) or hangs_on(museum, subject, top, code)
+    }
+}
 
 fn Builder.add_subject(edit self) {
+  claim @has_task_of(old self)
+
   goals = @subject.goals()
+  prove every code in goals { is_under(code, [], @museum, @subject, @started) } by {
+    if @subject.gives() is some(top) { one_link_more(@museum, @subject, top, top, code) }
+  }
+
   feet = @add_stacks(goals, [])
   piece: Piece = if @subject.kind().is_code() { :any_program } else { :item(@subject.id) }
   @blocks.push(Block { piece, row: row_above(feet), feet, is_ready: @started.runs_all(goals) })
 }
 
 fn Builder.add_stacks(edit self, codes: [Id], waiting: [Id]) -> List<Foot> {
+  proved require every code in codes { is_under(code, waiting, @museum, @subject, @started) }
+  claim @has_task_of(old self)
+
   var feet = List<Foot>()
   for code in codes { feet.push(@add_stack(code, waiting)) }
 
@@ -112,6 +211,9 @@ fn Builder.add_stacks(edit self, codes: [Id], waiting: [Id]) -> List<Foot> {
 // Adds the blocks that run a code, and returns the foot that fits on top. `waiting` has the codes
 // of the blocks above.
 fn Builder.add_stack(edit self, code: Id, waiting: [Id]) -> Foot {
+  proved require is_under(code, waiting, @museum, @subject, @started)
+  claim @has_task_of(old self)
+
   if waiting.has(code) { return @add_to_floor(:gap(:circular), code) }
 
   giver = @giver_of(code) else {
@@ -121,6 +223,12 @@ fn Builder.add_stack(edit self, code: Id, waiting: [Id]) -> Foot {
 
   if giver.role is :machine { return @add_to_floor(:item(giver.id), code) }
   if @large.has(code) { return @add_to_floor(:repeat(giver.id), code) }
+
+  prove every need in giver.needs() {
+    is_under(need, waiting + [code], @museum, @subject, @started)
+  } by {
+    a_need_is_under_too(self, giver, need, code, waiting)
+  }
 
   first_column = @columns
   feet = @add_stacks(giver.needs(), waiting + [code])
@@ -132,8 +240,25 @@ fn Builder.add_stack(edit self, code: Id, waiting: [Id]) -> Foot {
   Foot { code, x, row }
 }
 
+spec fn Builder.may_draw(self, giver: Item, code: Id) -> Bool {
+  @museum.items.has(giver)
+    and giver.makes_run(code)
+    and if @started.places.get(code) is some(at) {
+      giver.part() == @started.steps[at]
+    } else {
+      not giver.is_lost
+    }
+}
+
 // For a code that doesn't run, this is a surviving tool that's stuck, to show how far things get.
 fn Builder.giver_of(self, code: Id) -> Item? {
+  claim if result is some(giver) { @may_draw(giver, code) }
+  claim if result is none {
+    not @started.runs(code) and every entry in @museum.items {
+      entry.is_lost or entry.id == @subject.id or not entry.makes_run(code)
+    }
+  }
+
   if @started.places.get(code) is some(at) { return @museum.item(@started.steps[at].id) }
 
   @museum.items
@@ -143,6 +268,9 @@ fn Builder.giver_of(self, code: Id) -> Item? {
 
 // Neighboring feet that stand on the same thing share one long block.
 fn Builder.add_to_floor(edit self, piece: Piece, code: Id) -> Foot {
+  proved require if piece is :gap(why) { may_show(why, code, @museum, @subject, @started) }
+  claim @has_task_of(old self)
+
   x = @columns * column_width + column_width / 2
   @columns += 1
 
@@ -157,3 +285,43 @@ fn Builder.add_to_floor(edit self, piece: Piece, code: Id) -> Foot {
 }
 
 fn row_above(feet: [Foot]) -> Int { (feet.map(foot => foot.row).max() else 0) + 1 }
+
+proof fn one_link_more(museum: Museum, subject: Item, upper: Id, middle: Id, lower: Id) {
+  claim if is_link(museum, subject, middle, lower)
+      and (upper == middle or hangs_on(museum, subject, upper, middle)) {
+    hangs_on(museum, subject, upper, lower)
+  }
+
+  some_links_will_do(museum, subject, upper, lower, Links { count: 1 })
+  prove every links: Links {
+    if hangs_by(museum, subject, upper, middle, links.count)
+        and is_link(museum, subject, middle, lower) {
+      hangs_on(museum, subject, upper, lower)
+    }
+  } by {
+    prove hangs_by(museum, subject, upper, middle, max(links.count, 1))
+    some_links_will_do(museum, subject, upper, lower, Links { count: max(links.count, 1) + 1 })
+  }
+}
+
+proof fn some_links_will_do(museum: Museum, subject: Item, upper: Id, lower: Id, links: Links) {
+  claim if hangs_by(museum, subject, upper, lower, links.count) {
+    hangs_on(museum, subject, upper, lower)
+  }
+}
+
+proof fn a_need_is_under_too(builder: Builder, giver: Item, need: Id, code: Id, waiting: [Id]) {
+  require is_under(code, waiting, builder.museum, builder.subject, builder.started)
+  require builder.may_draw(giver, code) and giver.waits_for(need)
+  claim is_under(need, waiting + [code], builder.museum, builder.subject, builder.started)
+
+  if not builder.started.runs(code) {
+    prove every upper: Id {
+      if upper == code or hangs_on(builder.museum, builder.subject, upper, code) {
+        hangs_on(builder.museum, builder.subject, upper, need)
+      }
+    } by {
+      one_link_more(builder.museum, builder.subject, upper, code, need)
+    }
+  }
+}

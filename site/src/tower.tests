@@ -1,4 +1,4 @@
-import ./by_hand { at_hand, has_stack }
+import ./by_hand { at_hand, has_stack, needs_to_run, running_codes }
 import ./helpers { Code, Plan, Sketch, museum_of, named }
 import ./item { Translator }
 import ./sample
@@ -100,6 +100,41 @@ test "no stack is lower than the one that's drawn" (plan: Plan, finds_all: Bool)
     for block in built.blocks.filter(it => it.is_ready) {
       (code, height) = (block.gives else continue, full_height(built, block))
       expect has_stack(usable, code, height) and not has_stack(usable, code, height - 1)
+    }
+  }
+}
+
+// Whether a tool for the code is drawn somewhere above this block, resting on it.
+fn holds_up_tool_for(museum: Museum, built: Tower, block: Block, code: Id) -> Bool {
+  built.blocks
+    .filter(above => above.feet.any(foot => stands_on(foot, block)))
+    .any(
+      above => (above.piece is :item(id) and needs_to_run(museum.item(id), code) is not none)
+        or holds_up_tool_for(museum, built, above, code)
+    )
+}
+
+test "whatever is centered, each block and each gap tells the truth" (plan: Plan) {
+  museum = plan.museum()
+  survivors = at_hand(museum.items)
+  running = running_codes(survivors)
+  for subject in museum.items {
+    check_tower(museum, subject, [])
+    built = build(museum, subject, [])
+    for block in built.blocks {
+      code = block.gives else continue
+      expect block.is_ready == running.has(code)
+      match block.piece {
+        :gap(:unserved) =>
+          expect not block.is_ready and survivors.all(tool => needs_to_run(tool, code) is none)
+        :gap(:circular) =>
+          expect not block.is_ready and holds_up_tool_for(museum, built, block, code)
+        :item(id) | :repeat(id) => {
+          expect id == code or needs_to_run(museum.item(id), code) is not none
+          if built.steps is some(shown) { expect shown.steps.any(step => step.id == id) }
+        }
+        :any_program => panic("only the subject is any program")
+      }
     }
   }
 }
