@@ -5,8 +5,8 @@ import uploads
 import widgets/dialog
 import ./address
 import ./collection
+import ./intake { Problem }
 import ./museum { Museum }
-import ./naming
 import ./sample
 
 // A browser wouldn't keep more than this.
@@ -29,7 +29,7 @@ pub view Archive(on.close) {
 
     @problem = none
     switch_to(await read_museum(file) catch unreadable {
-      @problem = "That file wasn't opened. {unreadable.reason}"
+      @problem = "That file wasn't opened. {unreadable.message}"
       return
     })
   }
@@ -77,15 +77,9 @@ fn may_replace() -> Bool {
   )
 }
 
-data Unreadable { reason: Text }
-
 fn read_museum(file: File) -> Museum {
-  if Files.size(file) > largest_file { fail Unreadable { reason: "It's larger than 5 MB." } }
+  if Files.size(file) > largest_file { fail Problem { message: "It's larger than 5 MB." } }
 
-  text = await Files.read_text(file) else fail Unreadable { reason: "It isn't text." }
-  opened = json.try_decode<Museum>(text)
-    else fail Unreadable { reason: "It isn't a collection, or it has been damaged." }
-  if naming.problem(opened) is some(reason) { fail Unreadable { reason } }
-
-  opened
+  text = await Files.read_text(file) else fail Problem { message: "It isn't text." }
+  intake.read_file(text)
 }

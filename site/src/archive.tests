@@ -10,6 +10,11 @@ fn drop(tab: BrowserTab, contents: [u8]) {
   tab.drop_files(css(".drop-zone"), ["collection.json"])
 }
 
+// Two translators from a language into itself.
+const echoes: Str = `{"items":[{"id":1,"name":"Loom","role":{"kind":"language"}},`
+  + `{"id":2,"name":"Echo","role":{"kind":"translator","from":1,"to":1,"written_in":1}},`
+  + `{"id":3,"name":"Parrot","role":{"kind":"translator","from":1,"to":1,"written_in":1}}]}`
+
 test "a downloaded collection opens in another browser" {
   tab = open_tab(address_of("First Egg"))
   tab.click("Mark as found")
@@ -31,6 +36,7 @@ test "a bad file is refused, and the collection stays" {
       "\{}",
       `{"items":[{"id":1,"name":"A","role":{"kind":"exhibit","written_in":2}}]}`,
       `{"items":[{"id":1,"name":" ","role":{"kind":"language"}}]}`,
+      echoes,
     ),
   )
   expect tab.has_text(role(:alert), "That file wasn't opened.")
@@ -76,6 +82,18 @@ test "the page says so if what it saved can't be read" {
   tab.store(:local, "museum", "rubbish")
   tab.reload()
   expect tab.has_text(role(:alert), "couldn't be read") and tab.is_visible("4 of 12")
+}
+
+test "a saved collection that a file couldn't hold still opens, and is mended an entry at a time" {
+  tab = open_tab("/?item=2")
+  tab.store(:local, "museum", echoes)
+  tab.reload()
+  tab.click("Edit")
+  tab.click("Save")
+  expect tab.is_visible("A translator has to turn one language into another.")
+  tab.type("Translates into", "Yarn")
+  tab.press("enter")
+  expect tab.is_visible("Nothing reads Yarn")
 }
 
 // Each language is translated into the one before it, which makes the tallest tower that fits.

@@ -1,6 +1,7 @@
 // An entry as it's typed into the form, where codes go by their names.
 import unicode
 import ./chain { Id }
+import ./intake { Problem }
 import ./item { Emblem, Emulator, Exhibit, Item, Kind, Role, Translator }
 import ./museum { Museum, max_items }
 import ./naming
@@ -23,8 +24,6 @@ pub data EntryDraft {
   is_lost: Bool = false,
   note: Text = "",
 }
-
-pub data Problem { message: Text }
 
 pub fn of(museum: Museum, entry: Item) -> EntryDraft {
   ids: List<(Field, Id)> = match entry.role {
@@ -89,8 +88,9 @@ pub fn EntryDraft.save(self, edit museum: Museum) -> Id {
   var next = copy museum
   role = @role(edit next)
   id = @original?.id else next.unused_id()
-  is_lost = @is_lost and @kind.can_be_lost()
-  put(edit next, Item { id, name: unicode.trim(@name), role, is_lost, note: unicode.trim(@note) })
+  entry = intake.tidied(Item { id, name: @name, role, is_lost: @is_lost, note: @note })
+  intake.check_entry(entry)
+  put(edit next, entry)
   if naming.problem(next) is some(message) { fail Problem { message } }
 
   museum = next
@@ -106,9 +106,6 @@ fn EntryDraft.role(self, edit museum: Museum) -> Role {
     :machine => :machine
     :exhibit => :exhibit(Exhibit { written_in: ids[:written_in], emblem: @emblem })
     :emulator => :emulator(Emulator { imitates: ids[:imitates], written_in: ids[:written_in] })
-    :translator if ids[:from] == ids[:to] => fail Problem {
-      message: "A translator has to turn one language into another.",
-    }
     :translator =>
       :translator(Translator { from: ids[:from], to: ids[:to], written_in: ids[:written_in] })
   }

@@ -29,6 +29,11 @@ test "codes are found whatever their case, and a machine by either of its names"
   expect museum.items.size == sample.collection().items.size + 1
 }
 
+test "a stray space before “code” doesn't make a listed machine a new one" {
+  entry = filled(:exhibit, "Sums", ["Wren  code"])
+  expect entry.newcomers(sample.collection()).is_empty() and refusal_of(entry) == "saved"
+}
+
 test "codes that aren't listed are added once, as the form said they would be" {
   var museum = Museum()
   entry = filled(:translator, "Bobbin", ["Yarn", "Spindle code", "yarn"])

@@ -1,0 +1,64 @@
+// What may enter the catalogue. The form and a file are both held to these rules.
+//
+// They aren't claims of Museum, since then a collection that a browser has already saved with such
+// a fault couldn't be read at all.
+import json
+import unicode
+import ./item { Item }
+import ./museum { Museum }
+import ./naming
+
+pub data Problem { message: Text }
+
+// A translator writes another code than it reads, and only a machine or a tool can be lost.
+pub spec fn makes_sense(entry: Item) -> Bool {
+  match entry.role {
+    :translator(tool) => tool.from != tool.to
+    :exhibit(_) | :language => not entry.is_lost
+    :machine | :emulator(_) => true
+  }
+}
+
+// Mends what isn't worth a refusal.
+pub fn tidied(entry: Item) -> Item {
+  is_lost = entry.is_lost and entry.kind().can_be_lost()
+  Item { ..entry, name: unicode.trim(entry.name), is_lost, note: unicode.trim(entry.note) }
+}
+
+pub fn check_entry(entry: Item) {
+  if entry.role is :translator(tool) and tool.from == tool.to {
+    fail Problem { message: "A translator has to turn one language into another." }
+  }
+}
+
+pub fn read_file(text: Str) -> Museum {
+  opened = json.try_decode<Museum>(text)
+    else fail Problem { message: "It isn't a collection, or it has been damaged." }
+  admitted(opened)
+}
+
+fn admitted(opened: Museum) -> Museum {
+  spec tidy = opened.items.map(tidied)
+  claim succeeds == (naming.are_sound(tidy) and every entry in tidy { makes_sense(entry) })
+  claim if succeeds { result.items == tidy }
+
+  var museum = copy opened
+  for at, entry in opened.items {
+    invariant museum.items.size == opened.items.size
+    invariant every place, it in opened.items {
+      museum.items[place] == if place < at { tidied(it) } else { it }
+    }
+
+    museum.put(tidied(entry)) catch _ { panic("a tidied entry fits where it was") }
+  }
+
+  prove museum.items == tidy
+  if naming.problem(museum) is some(message) { fail Problem { message } }
+  for entry in museum.items {
+    check_entry(entry) catch problem {
+      fail Problem { message: "“{entry.name}” can't be listed. {problem.message}" }
+    }
+  }
+
+  museum
+}
