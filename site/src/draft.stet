@@ -77,9 +77,76 @@ pub fn EntryDraft.newcomers(self, museum: Museum) -> List<Item> {
   trial.items[museum.items.size..]
 }
 
+spec fn Field.code_in(self, role: Role) -> Id? {
+  match (self, role) {
+    (:written_in, :exhibit(exhibit)) => exhibit.written_in
+    (:written_in, :translator(tool)) => tool.written_in
+    (:written_in, :emulator(tool)) => tool.written_in
+    (:from, :translator(tool)) => tool.from
+    (:to, :translator(tool)) => tool.to
+    (:imitates, :emulator(tool)) => tool.imitates
+    else => none
+  }
+}
+
+// Whether one of the items has this id, and the name that's typed in this field.
+spec fn EntryDraft.names(self, field: Field, id: Id, items: [Item]) -> Bool {
+  typed = unicode.trim(@typed(field))
+  any code in items {
+    code.id == id
+      and code.kind().is_code()
+      and (naming.answers_to(code, typed) or code == new_code(id, field, typed))
+  }
+}
+
+spec fn EntryDraft.describes(self, role: Role, items: [Item]) -> Bool {
+  (every field: Field {
+    if field.code_in(role) is some(id) { @names(field, id, items) }
+  }) and if role is :exhibit(exhibit) { exhibit.emblem == @emblem }
+}
+
+// A language, or a machine that's gone. Listing one can't make anything run.
+spec fn is_idle_code(entry: Item) -> Bool {
+  if entry.is_lost { entry.role is :machine } else { entry.role is :language }
+}
+
+spec fn only_gained_idle_codes(before: Museum, after: Museum) -> Bool {
+  (every entry in before.items { after.items.has(entry) })
+    and every entry in after.items { before.items.has(entry) or is_idle_code(entry) }
+}
+
 // Returns the entry's id.
 pub fn EntryDraft.save(self, edit museum: Museum) -> Id {
   claim if fails { identical(museum, old museum) }
+
+  // The entry is listed as it was typed.
+  claim if succeeds {
+    museum.get(result) is some(saved)
+      and saved.kind() == @kind
+      and saved.name == unicode.trim(@name)
+      and saved.note == unicode.trim(@note)
+      and saved.is_lost == (@is_lost and @kind is :machine | :translator | :emulator)
+      and @describes(saved.role, museum.items)
+  }
+
+  // It meets the rules that a file has to.
+  claim if succeeds {
+    naming.are_sound(museum.items)
+      and museum.get(result) is some(saved)
+      and intake.makes_sense(saved)
+  }
+
+  // It replaces just the item that the form opened on, and a new entry replaces nothing.
+  claim if succeeds { (old museum).get(result) == @original }
+  claim if succeeds {
+    every other in (old museum).items { other.id == result or museum.items.has(other) }
+  }
+
+  claim if succeeds {
+    every other in museum.items {
+      other.id == result or (old museum).items.has(other) or is_idle_code(other)
+    }
+  }
 
   if @original is some(original) and museum.get(original.id) != original {
     fail Problem { message: "This entry has changed in another tab. Cancel, and open it again." }
@@ -90,7 +157,15 @@ pub fn EntryDraft.save(self, edit museum: Museum) -> Id {
   id = @original?.id else next.unused_id()
   entry = intake.tidied(Item { id, name: @name, role, is_lost: @is_lost, note: @note })
   intake.check_entry(entry)
+  spec with_codes = next
   put(edit next, entry)
+  prove next.get(id) == entry
+  prove entry.kind() == @kind
+  prove every code in with_codes.items {
+    if code.kind().is_code() and not @kind.is_code() { next.items.has(code) }
+  }
+
+  prove @describes(entry.role, next.items)
   if naming.problem(next) is some(message) { fail Problem { message } }
 
   museum = next
@@ -98,8 +173,18 @@ pub fn EntryDraft.save(self, edit museum: Museum) -> Id {
 }
 
 fn EntryDraft.role(self, edit museum: Museum) -> Role {
+  claim only_gained_idle_codes(old museum, museum)
+  claim if succeeds {
+    @describes(result, museum.items) and Item { id: 0, name: "", role: result }.kind() == @kind
+  }
+
   var ids = Map<Field, Id>()
-  for field in @fields() { ids[field] = @code(field, edit museum) }
+  for field in @fields() {
+    invariant only_gained_idle_codes(old museum, museum)
+    invariant every done, id in ids { @names(done, id, museum.items) }
+
+    ids[field] = @code(field, edit museum)
+  }
 
   match @kind {
     :language => :language
@@ -113,6 +198,9 @@ fn EntryDraft.role(self, edit museum: Museum) -> Role {
 
 // Finds the code that a field names, and adds it if it's new.
 fn EntryDraft.code(self, field: Field, edit museum: Museum) -> Id {
+  claim only_gained_idle_codes(old museum, museum)
+  claim if succeeds { @names(field, result, museum.items) }
+
   name = unicode.trim(@typed(field))
   if name.is_empty() { fail Problem { message: "Fill in “{field.label}”." } }
 

@@ -1,4 +1,4 @@
-import ./helpers { named, names }
+import ./helpers { Plan, named, names }
 import ./sample
 
 fn filled(kind: Kind, name: Str, codes: [Str]) -> EntryDraft {
@@ -72,4 +72,47 @@ test "an entry is refused if there's only room for its new language" {
 
 test "whatever is typed is saved or explained" (kind: Kind, name: Text, first: Text, second: Text) {
   _ = refusal_of(filled(kind, name, [first, second, "{first} code"]))
+}
+
+// With few names, two fields often have the same one.
+table Typed      | text: Str       | listed_as: Str | is_machine: Bool {
+  machine        | "item 1"        | "Item 1"       | true
+  its_code       | "Item 1 CODE"   | "Item 1"       | true
+  other_machine  | " Item 2 code " | "Item 2"       | true
+  language       | "ITEM 4"        | "Item 4"       | false
+  other_language | "Item 5"        | "Item 5"       | false
+  new_machine    | "Spindle code"  | "Spindle"      | true
+}
+
+test "any sensible edit is saved in place, and no other" (
+  plan: Plan,
+  at: u8,
+  first: Typed,
+  second: Typed,
+  third: Typed,
+) {
+  before = plan.museum()
+  place = Int(at) % before.items.size
+  original = before.items[place]
+  kind = original.kind()
+  entry = EntryDraft { ..filled(kind, "Bobbin", [first.text, second.text, third.text]), original }
+
+  var museum = copy before
+  if (kind == :translator and first.listed_as == second.listed_as)
+      or (kind == :emulator and not first.is_machine) {
+    expect entry.save(edit museum) fails Problem { .. }
+    return
+  }
+
+  expect entry.save(edit museum) == original.id and museum.items[place].name == "Bobbin"
+  expect museum.items[before.items.size..] == entry.newcomers(before)
+  ids = [first, second, third][..entry.fields().size].map(
+    typed => named(museum, typed.listed_as).id
+  )
+  expect museum.items[place].role == match kind {
+    :exhibit => Role.exhibit(Exhibit { written_in: ids[0] })
+    :emulator => :emulator(Emulator { imitates: ids[0], written_in: ids[1] })
+    :translator => :translator(Translator { from: ids[0], to: ids[1], written_in: ids[2] })
+    :language | :machine => original.role
+  }
 }

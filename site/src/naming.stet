@@ -11,17 +11,26 @@ fn keys(entry: Item) -> List<Text> {
   if entry.role is :machine { [own, "{own} code"] } else { [own] }
 }
 
-pub fn find(museum: Museum, name: Str) -> Item? {
-  wanted = unicode.name_key(name)
-  if with_key(museum, wanted) is some(entry) { return entry }
-
-  // Spaces after a machine's name are dropped when it's listed, so they don't count here either.
-  machine = try wanted.strip_suffix(" code")
-  with_key(museum, "{unicode.trim(machine)} code")
+pub spec fn answers_to(entry: Item, name: Str) -> Bool {
+  any it in spellings(name) { keys(entry).has(it) }
 }
 
-fn with_key(museum: Museum, wanted: Text) -> Item? {
-  museum.items.first_where(entry => keys(entry).has(wanted))
+pub fn find(museum: Museum, name: Str) -> Item? {
+  claim (result is none) == every entry in museum.items { not answers_to(entry, name) }
+  claim if result is some(entry) { museum.items.has(entry) and answers_to(entry, name) }
+
+  for wanted in spellings(name) {
+    if museum.items.first_where(it => keys(it).has(wanted)) is some(entry) { return entry }
+  }
+
+  none
+}
+
+// Spaces after a machine's name are dropped when it's listed, so they don't count before "code".
+fn spellings(name: Str) -> List<Text> {
+  typed = unicode.name_key(name)
+  machine = typed.strip_suffix(" code") else return [typed]
+  [typed, "{unicode.trim(machine)} code"]
 }
 
 pub spec fn are_sound(items: [Item]) -> Bool {
