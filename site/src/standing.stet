@@ -14,6 +14,12 @@ pub table Standing | label: Str                | tone: Literal {
 }
 
 pub fn of(entry: Item, today: Chain) -> Standing {
+  spec runs = today.runs_all(entry.goals())
+  claim (result == :lost) == entry.is_lost_tool()
+  claim (result == :working) == (entry.role is :machine and not entry.is_lost)
+  claim if result is :running | :usable | :outlived { runs }
+  claim if result is :dark | :stranded | :gone { not runs }
+
   decide(entry.kind(), entry.is_lost, today.runs_all(entry.goals()))
 }
 
