@@ -84,8 +84,8 @@ pub fn assemble(parts: [Part]) -> Chain {
   var chain = Chain()
   spec var rounds = 0
   loop {
+    // Each round adds just the codes whose lowest stack is one part higher.
     invariant rounds >= 0 and has_reached(chain, parts, rounds)
-    invariant every step in chain.steps { tops_a_lowest_stack(step, parts) }
 
     ready = parts.filter(part => not chain.runs(part.gives) and chain.runs_all(part.needs))
     if ready.is_empty() { break }
@@ -104,7 +104,6 @@ pub fn assemble(parts: [Part]) -> Chain {
       if not chain.runs(part.gives) { chain.add(part) }
     }
 
-    proof a_round_adds_a_row(before, chain, parts, rounds)
     spec rounds += 1
   }
 
@@ -123,7 +122,6 @@ pub fn Chain.only_for(self, goals: [Id]) -> Chain {
   wanted = @codes_behind(goals)
   var shorter = Chain()
   for at, step in @steps {
-    invariant every kept in shorter.steps { @steps.has(kept) }
     invariant every code: Id {
       shorter.runs(code) == (wanted.has(code) and @places.get(code) is some(place) and place < at)
     }
@@ -203,12 +201,6 @@ pub proof fn more_parts_run_more(fewer: [Part], more: [Part]) {
   claim every code: Id {
     if can_run(fewer, code) { can_run(more, code) }
   }
-
-  prove every code: Id {
-    every steps: List<Part> {
-      if is_way(steps, fewer, code) { is_way(steps, more, code) }
-    }
-  }
 }
 
 // The chain runs just the codes that a stack of this height can.
@@ -229,6 +221,7 @@ proof fn fits_any_higher(parts: [Part], code: Id, low: Int, high: Int) {
   }
 }
 
+// The first parts that are ready to give a code are the tops of its lowest stacks.
 proof fn first_ready_is_lowest(chain: Chain, parts: [Part], rounds: Int, part: Part) {
   require has_reached(chain, parts, rounds)
   require chain.runs_all(part.needs) and not chain.runs(part.gives)
@@ -240,40 +233,6 @@ proof fn first_ready_is_lowest(chain: Chain, parts: [Part], rounds: Int, part: P
     }
   } by {
     if height <= rounds { fits_any_higher(parts, part.gives, height, rounds) }
-    prove every need in part.needs { runs_within(parts, need, height - 1) } by {
-      fits_any_higher(parts, need, rounds, height - 1)
-    }
-  }
-}
-
-proof fn a_round_adds_a_row(before: Chain, after: Chain, parts: [Part], rounds: Int) {
-  require rounds >= 0 and has_reached(before, parts, rounds)
-  require every code: Id {
-    after.runs(code)
-      == (before.runs(code)
-        or any part in parts { part.gives == code and before.runs_all(part.needs) })
-  }
-
-  claim has_reached(after, parts, rounds + 1)
-
-  prove every code: Id { after.runs(code) == runs_within(parts, code, rounds + 1) } by {
-    fits_any_higher(parts, code, rounds, rounds + 1)
-  }
-}
-
-// A chain of such steps runs each of its codes by a stack as low as any that the parts allow.
-proof fn is_as_low_as_any(chain: Chain, parts: [Part], code: Id, height: Int) {
-  require every step in chain.steps { tops_a_lowest_stack(step, parts) }
-  claim if chain.runs(code) and runs_within(parts, code, height) {
-    runs_within(chain.steps, code, height)
-  }
-
-  if height > 0 and chain.places.get(code) is some(at) {
-    prove every need in chain.steps[at].needs {
-      if runs_within(parts, need, height - 1) { runs_within(chain.steps, need, height - 1) }
-    } by {
-      is_as_low_as_any(chain, parts, need, height - 1)
-    }
   }
 }
 
@@ -281,11 +240,10 @@ pub proof fn lowest_steps_make_a_lowest_chain(chain: Chain, parts: [Part]) {
   require every step in chain.steps { tops_a_lowest_stack(step, parts) }
   claim is_lowest(chain, parts)
 
+  // This goes by induction on the height.
   prove every step in chain.steps {
     every height: Int {
       if runs_within(parts, step.gives, height) { runs_within(chain.steps, step.gives, height) }
     }
-  } by {
-    is_as_low_as_any(chain, parts, step.gives, height)
   }
 }

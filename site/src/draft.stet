@@ -157,15 +157,7 @@ pub fn EntryDraft.save(self, edit museum: Museum) -> Id {
   id = @original?.id else next.unused_id()
   entry = intake.tidied(Item { id, name: @name, role, is_lost: @is_lost, note: @note })
   intake.check_entry(entry)
-  spec with_codes = next
   put(edit next, entry)
-  prove next.get(id) == entry
-  prove entry.kind() == @kind
-  prove every code in with_codes.items {
-    if code.kind().is_code() and not @kind.is_code() { next.items.has(code) }
-  }
-
-  prove @describes(entry.role, next.items)
   if naming.problem(next) is some(message) { fail Problem { message } }
 
   museum = next

@@ -41,7 +41,9 @@ pub spec fn are_sound(items: [Item]) -> Bool {
   }
 }
 
-spec fn share_a_key(one: Item, other: Item) -> Bool { any it in keys(other) { keys(one).has(it) } }
+spec fn share_a_key(one: Item, other: Item) -> Bool {
+  any it in keys(other) { keys(one).has(it) }
+}
 
 // Says what's wrong with the first bad name, if there is one.
 pub fn problem(museum: Museum) -> Text? {
@@ -49,8 +51,11 @@ pub fn problem(museum: Museum) -> Text? {
 
   var taken = Set<Text>()
   for at, entry in museum.items {
+    // The names so far are sound, and `taken` has just their keys.
     invariant are_sound(museum.items[..at])
-    invariant every it: Text { taken.has(it) == any earlier in 0..at { keys(museum.items[earlier]).has(it) } }
+    invariant every it: Text {
+      taken.has(it) == any earlier in 0..at { keys(museum.items[earlier]).has(it) }
+    }
 
     if unicode.trim(entry.name).is_empty() { return "Every item needs a name." }
     if entry.name.char_count() > longest { return "A name can have up to {longest} characters." }

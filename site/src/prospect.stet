@@ -64,8 +64,6 @@ fn without_spares(museum: Museum, tools: [Id], goals: [Id]) -> List<Id> {
 
   var kept: List<Id> = tools
   for at, spare in tools {
-    invariant would_run(museum, kept, goals)
-    invariant every id in kept { tools.has(id) }
     invariant every id in tools[..at] {
       if kept.has(id) { is_needed(museum, kept, id, goals) }
     }

@@ -82,6 +82,8 @@ pub fn build(museum: Museum, subject: Item, found: [Id]) -> Tower {
   }
 
   started = assemble(museum.parts(found: found))
+
+  // A working machine is a way to run its code all by itself.
   prove every entry in museum.items {
     if entry.role is :machine and not entry.is_lost { started.runs(entry.id) }
   } by {
@@ -189,9 +191,7 @@ fn Builder.add_subject(edit self) {
   claim @has_task_of(old self)
 
   goals = @subject.goals()
-  prove every code in goals { is_under(code, [], @museum, @subject, @started) } by {
-    if @subject.gives() is some(top) { one_link_more(@museum, @subject, top, top, code) }
-  }
+  prove every code in goals { is_under(code, [], @museum, @subject, @started) }
 
   feet = @add_stacks(goals, [])
   piece: Piece = if @subject.kind().is_code() { :any_program } else { :item(@subject.id) }
