@@ -81,27 +81,14 @@ pub fn of(museum: Museum, subject: Item) -> Impact {
 
   today = assemble(museum.parts())
   question = question_for(subject, today)
+
+  // The proof passes without this step, but takes far longer.
   prove question == asked
   imagined = assemble(imagined_parts(museum, subject, question))
-  proof more_parts_run_more(imagined_parts(museum, subject, question), after)
-  proof more_parts_run_more(after, imagined_parts(museum, subject, question))
-  proof if question.is_gain() {
-    more_parts_run_more(museum.parts(), after)
-  } else {
-    more_parts_run_more(after, museum.parts())
-  }
-
-  prove every code: Id { imagined.runs(code) == can_run(after, code) }
-  prove every entry in museum.items {
-    today.runs_all(entry.goals()) == is_of_use(entry, museum.parts())
-  }
-
-  prove every entry in museum.items { imagined.runs_all(entry.goals()) == is_of_use(entry, after) }
+  proof two_chains_show_the_change(today, imagined, museum, subject, question)
   (less, more) = if question.is_gain() { (today, imagined) } else { (imagined, today) }
-  prove every code: Id {
-    if less.runs(code) { more.runs(code) }
-  }
 
+  // A gain stops nothing and a loss starts nothing, so looking one way finds every change.
   prove every entry in museum.items {
     is_changed(entry, museum.parts(), after)
       == (more.runs_all(entry.goals()) and not less.runs_all(entry.goals()))
@@ -114,6 +101,15 @@ pub fn of(museum: Museum, subject: Item) -> Impact {
 
 // Everything but exhibits that's of use in the second chain, and not in the first.
 fn freed(museum: Museum, less: Chain, more: Chain) -> List<Item> {
+  claim every entry: Item {
+    result.has(entry)
+      == (museum.items.has(entry)
+        and entry.role is not :exhibit(_)
+        and not entry.is_lost_tool()
+        and more.runs_all(entry.goals())
+        and not less.runs_all(entry.goals()))
+  }
+
   museum.items
     .filter(entry => entry.kind() != :exhibit and not entry.is_lost_tool())
     .filter(entry => more.runs_all(entry.goals()) and not less.runs_all(entry.goals()))
@@ -146,6 +142,37 @@ fn imagined_parts(museum: Museum, subject: Item, question: Question) -> List<Par
     :if_lost => museum.parts().filter(part => part.id != subject.id)
     :if_code_ran(code) => museum.parts() + [Part { id: code, gives: code, needs: [] }]
     :if_code_stopped(code) => museum.parts().filter(part => part.gives != code)
+  }
+}
+
+proof fn two_chains_show_the_change(
+  today: Chain,
+  imagined: Chain,
+  museum: Museum,
+  subject: Item,
+  question: Question,
+) {
+  require every code: Id { today.runs(code) == can_run(museum.parts(), code) }
+  require every code: Id {
+    imagined.runs(code) == can_run(imagined_parts(museum, subject, question), code)
+  }
+
+  spec after = parts_after(museum, subject, question)
+  claim every entry in museum.items {
+    today.runs_all(entry.goals()) == is_of_use(entry, museum.parts())
+      and imagined.runs_all(entry.goals()) == is_of_use(entry, after)
+  }
+
+  claim every code: Id {
+    if today.runs(code) != imagined.runs(code) { imagined.runs(code) == question.is_gain() }
+  }
+
+  more_parts_run_more(imagined_parts(museum, subject, question), after)
+  more_parts_run_more(after, imagined_parts(museum, subject, question))
+  if question.is_gain() {
+    more_parts_run_more(museum.parts(), after)
+  } else {
+    more_parts_run_more(after, museum.parts())
   }
 }
 
