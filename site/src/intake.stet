@@ -32,6 +32,10 @@ pub fn check_entry(entry: Item) {
 }
 
 pub fn read_file(text: Str) -> Museum {
+  claim if succeeds {
+    naming.are_sound(result.items) and every entry in result.items { makes_sense(entry) }
+  }
+
   opened = json.try_decode<Museum>(text)
     else fail Problem { message: "It isn't a collection, or it has been damaged." }
   admitted(opened)
