@@ -28,40 +28,71 @@ A *code* is a language, or one machine's own instructions. A working machine run
 emulator runs a machine's code once the code that it's written in runs. A translator runs a code once
 both the code that it's written in and the code that it writes do.
 
-These are proved, for every collection:
+These are proved, for every collection. The claims rest on the three sentences above, which item.stet
+states apart from its code.
 
 1. **A tool is used only after the chain has shown how to run it.** All that a step needs comes from
    earlier steps. A chain uses nothing that's lost, except the finds that it's asked to suppose. If
-   any such chain exists, one is found. (chain.stet, museum.stet and tower.stet)
+   any such chain exists, one is found, and no other has a lower stack. (chain.stet, museum.stet and
+   tower.stet)
 2. **A translator written in its own language can't start itself.** No step needs the code that it
    gives, and such a translator always scores 0. (chain.stet, item.stet and ranking.stet)
 3. **A lost tool's score is exact.** It counts just the exhibits that no chain can run today, and that
-   some chain could run with that one tool added. Every lost tool is ranked once, highest first.
-   (ranking.stet)
+   some chain could run with that one tool added. Marking the tool as found makes just those run,
+   and stops none. Every lost tool is ranked once, highest first. (ranking.stet and museum.stet)
 4. **The advice is right.** If single finds would make an item run, just those are named. Finds that
-   are said to be enough together are, and an item is only called beyond help if finding every lost
-   tool wouldn't run it. (prospect.stet)
-5. **No entry refers to a language or machine that isn't listed,** and a refused form leaves the
-   catalogue as it was. (museum.stet and draft.stet)
+   are said to be needed together are lost tools, are enough, and include none that's spare. An item
+   is only called beyond help if finding every lost tool wouldn't run it. (prospect.stet)
+5. **What an item would bring back, or keeps alive, is exact,** for every kind of item. Its lists have
+   just the exhibits, codes and surviving tools that the imagined change would start or stop, apart
+   from the thing that's changed. No badge says that an item runs when it can't, or the other way
+   round. (impact.stet and standing.stet)
+6. **The reason given for a gap is true.** The code can't be run. If nothing is said to survive for
+   it, nothing does. If it's said not to start itself, a tool for it does wait for that same code,
+   directly or through other tools. (tower.stet)
+7. **The catalogue changes just as asked.** No entry refers to a language or machine that isn't
+   listed. A refused form changes nothing. A saved one lists the entry as it was typed, replaces only
+   the item that it opened on, and adds nothing else but languages and machines that are gone.
+   Marking an item as lost or found changes just that mark. (museum.stet and draft.stet)
+8. **The form and a file are held to the same rules.** Neither lets in a name that's blank, too long
+   or taken, a translator from a code into itself, or an exhibit or language that's marked as lost.
+   A collection that's been read from a file is refused for nothing else. (intake.stet, naming.stet
+   and draft.stet)
 
-These are only tested:
+The proofs stop at the values that those files work out. They don't cover the views or
+collection.stet, which passes the values between them, and they don't say that a call ends or never
+panics. So these are only tested:
 
-- Which code each kind of item makes run, which codes a centered item needs, and which items count
-  as lost tools. The claims share those definitions in item.stet with the code. Scores are compared,
-  on generated museums, with a model that translates copies of programs one at a time.
-- The tower's layout: that every foot stands on an earlier block that gives its code.
-- That none of a set of finds could be left out. It may not be the smallest set there is.
-- What anything other than a lost tool would bring back or keeps alive, and the lists of languages
-  and tools that would come back into use.
-- All that's drawn and worded, and the form, names, Undo, saving, files and two tabs at once.
+- The tower's blocks: that they're the chain's steps, that every foot stands on an earlier block that
+  gives its code, and that a broken chain shows at least one gap.
+- That the form accepts every sensible entry, and what it calls a language or machine that it adds.
+- Which spellings count as the same name. The claims share that with the code.
+- That tools which tie are ranked in the catalogue's order, and which sets of finds get a tab.
+- All that's drawn and worded, and Undo, saving, downloads, reading JSON and two tabs at once.
+
+Scores, advice, stacks, gaps and what an item brings back are also compared with by_hand.tests, a
+model that calls none of the page's functions. Its generated museums have six codes, up to three
+working machines, and shuffled ids and items.
+
+Whenever a file or the browser's saved collection is read, it's checked at run time for more than
+500 items, a repeated id, or a reference to something that isn't listed.
 
 ## Where the brief was silent
 
 - A tool that's no use without a second lost tool scores 0. The exhibits that need both say so.
 - A machine that's gone isn't a tool, so it isn't ranked. Center it to see what a working one would do.
 - An emulator imitates a machine, and never a language. A translator may read or write either.
-- Of several chains, the one with the lowest stack is shown.
+- Of several chains, the one with the lowest stack is shown. It may not have the fewest steps.
+- A set of finds has no spare tool, but may not be the smallest set there is.
+- Centering a lost item imagines it found, and centering a survivor imagines it lost. For a survivor
+  whose code doesn't run anyway, the page imagines that code running. For an exhibit or a language,
+  it imagines the code running if it doesn't, and stopping if it does.
 - A collection holds up to 500 items. Their names are all different, with up to 40 characters.
+- A file with a translator from a code into itself is refused, and the message names it. Spaces
+  around a name or a note are dropped, and so is a lost mark on an exhibit or a language.
+- What the browser has already saved isn't held to rule 8, so that nobody's collection becomes
+  unreadable. If it has such a translator, that has to be mended or removed before a download of it
+  will open.
 
 ## Stet's parts
 
