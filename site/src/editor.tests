@@ -96,3 +96,30 @@ test "a form that was left open doesn't overwrite another tab's change" {
   expect first.is_visible("This entry has changed in another tab. Cancel, and open it again.")
   expect second.is_visible("6 of 12")
 }
+
+test "a form that was left open doesn't remove the item that has taken its place" {
+  (first, second) = (open_tab(address_of("First Egg")), open_tab(address_of("First Egg")))
+  first.click("Edit")
+  second.click("Edit")
+  second.click("Remove")
+  second.click("Add")
+  second.type("Name", "Sums")
+  second.type("Written in", "Slate")
+  second.press("enter")
+  first.click("Remove")
+  expect second.is_visible("Sums, running")
+  expect first.is_visible("This entry has changed in another tab. Cancel, and open it again.")
+}
+
+test "a form that was left open doesn't part an exhibit from its renamed language" {
+  (first, second) = (open_tab(address_of("Moth & Candle")), open_tab(address_of("Fable")))
+  first.click("Edit")
+  first.type("Note", "On loan.")
+  second.click("Edit")
+  second.type("Name", "Parable")
+  second.click("Save")
+  first.click("Save")
+  expect second.is_visible("Moth & Candle, running")
+  expect first.is_visible("This entry has changed in another tab. Cancel, and open it again.")
+  expect first.value("Note") == "On loan."
+}
