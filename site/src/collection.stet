@@ -38,7 +38,7 @@ pub fn set_lost(ids: List<Id>, is_lost: Bool) { change(it => it.set_lost(ids, is
 pub fn save(entry: EntryDraft) -> Id { change(it => entry.save(edit it)) }
 
 pub fn remove(entry: Item) {
-  change(it => it.remove(entry.id))
+  change(it => it.remove(entry))
   toasts.show("{entry.name} was removed. Undo brings it back.")
 }
 

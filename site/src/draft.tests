@@ -116,3 +116,47 @@ test "any sensible edit is saved in place, and no other" (
     :language | :machine => original.role
   }
 }
+
+// What another tab might do to an item.
+type Meddling = rename | swap_names(u8) | annotate | remove | replace
+
+fn meddle(edit museum: Museum, target: Item, meddling: Meddling) {
+  match meddling {
+    :rename => museum.put(Item { ..target, name: "Bobbin" })
+    :swap_names(at) => {
+      other = museum.items[Int(at) % museum.items.size]
+      museum.put(Item { ..target, name: other.name })
+      museum.put(Item { ..other, name: target.name })
+    }
+    :annotate => museum.put(Item { ..target, note: "On loan." })
+    :remove | :replace => {
+      museum.remove(target) catch :still_mentioned { return }
+      if meddling is :replace {
+        museum.put(Item { id: target.id, name: "Yarn", role: :language })
+      }
+    }
+  }
+}
+
+test "whatever another tab has done, an untouched form leaves it so" (
+  plan: Plan,
+  at: u8,
+  meddling: Meddling,
+) {
+  before = plan.museum()
+  original = before.items[Int(at) % before.items.size]
+  form = of(before, original)
+  is_echo = original.role is :translator(tool) and tool.from == tool.to
+  for target in before.items {
+    var museum = copy before
+    meddle(edit museum, target, meddling)
+    meddled = copy museum
+    is_saved = (form.save(edit museum) == original.id) catch _ { false }
+    expect museum == meddled
+
+    // It's only refused if something that it shows is out of date.
+    is_current = meddled.items.has(original)
+      and wording.job(meddled, original) == wording.job(before, original)
+    expect is_saved == (is_current and not is_echo)
+  }
+}

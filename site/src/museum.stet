@@ -137,13 +137,17 @@ pub fn Museum.set_lost(edit self, ids: [Id], is_lost: Bool) {
   }
 }
 
-pub fn Museum.remove(edit self, id: Id) {
-  claim fails == any other in old @items { other.mentions(id) }
+// It takes the whole entry, since an id may have passed to another item.
+pub fn Museum.remove(edit self, entry: Item) {
+  claim fails == any other in old @items { other.mentions(entry.id) }
   claim if fails { identical(self, old self) }
-  claim if succeeds { @items == (old @items).filter(other => other.id != id) }
+  claim if succeeds { @items == (old @items).filter(other => other.id != entry.id) }
 
-  if @items.any(other => other.mentions(id)) { fail Refusal.still_mentioned }
-  @items.retain(other => other.id != id)
+  // Nothing goes but the very entry that the caller saw.
+  claim every other in old @items { other == entry or @items.has(other) }
+
+  if @items.any(other => other.mentions(entry.id)) { fail Refusal.still_mentioned }
+  @items.retain(other => other.id != entry.id)
 }
 
 // Marking items as found leaves just the parts that supposing them found did.

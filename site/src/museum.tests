@@ -29,9 +29,9 @@ test "an item is replaced where it stands, and keeps its kind" {
 
 test "a language stays until nothing is written in it" {
   var museum = small()
-  expect museum.remove(1) fails Refusal.still_mentioned
-  museum.remove(2)
-  museum.remove(1)
+  expect museum.remove(quill) fails Refusal.still_mentioned
+  museum.remove(almanac)
+  museum.remove(quill)
   expect museum.items.is_empty()
 }
 
