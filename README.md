@@ -53,7 +53,8 @@ states apart from its code.
 7. **The catalogue changes just as asked.** No entry refers to a language or machine that isn't
    listed. A refused form changes nothing. A saved one lists the entry as it was typed, replaces only
    the item that it opened on, and adds nothing else but languages and machines that are gone.
-   Marking an item as lost or found changes just that mark. (museum.stet and draft.stet)
+   Marking an item as lost or found changes just that mark. *Remove* takes only the item that the form
+   opened on, and only if that hasn't changed since. (museum.stet and draft.stet)
 8. **The form and a file are held to the same rules.** Neither lets in a name that's blank, too long
    or taken, a translator from a code into itself, or an exhibit or language that's marked as lost.
    A collection that's been read from a file is refused for nothing else. (intake.stet, naming.stet
@@ -66,6 +67,8 @@ panics. So these are only tested:
 - The tower's blocks: that they're the chain's steps, that every foot stands on an earlier block that
   gives its code, and that a broken chain shows at least one gap.
 - That the form accepts every sensible entry, and what it calls a language or machine that it adds.
+- That the form opens with an item's own details, so that saving it untouched changes nothing, and
+  that it's refused if another tab has renamed one of the item's languages or machines.
 - Which spellings count as the same name. The claims share that with the code.
 - That tools which tie are ranked in the catalogue's order, and which sets of finds get a tab.
 - All that's drawn and worded, and Undo, saving, downloads, reading JSON and two tabs at once.

@@ -14,9 +14,13 @@ pub table Field | label: Str {
   written_in    | "Written in"
 }
 
-// `original` is the item that's being edited, as it was when the form opened.
+pub const out_of_date = "This entry has changed in another tab. Cancel, and open it again."
+
+// `original` is the item that's being edited, as it was when the form opened, and `original_codes`
+// has what its languages and machines were called then.
 pub data EntryDraft {
   original: Item? = none,
+  original_codes: Map<Field, Text> = Map(),
   kind: Kind = :exhibit,
   name: Text = "",
   codes: Map<Field, Text> = Map(),
@@ -26,6 +30,20 @@ pub data EntryDraft {
 }
 
 pub fn of(museum: Museum, entry: Item) -> EntryDraft {
+  codes = codes_of(museum, entry)
+  EntryDraft {
+    original: entry,
+    original_codes: codes,
+    kind: entry.kind(),
+    name: entry.name,
+    codes,
+    emblem: if entry.role is :exhibit(exhibit) { exhibit.emblem } else { :prompt },
+    is_lost: entry.is_lost,
+    note: entry.note,
+  }
+}
+
+fn codes_of(museum: Museum, entry: Item) -> Map<Field, Text> {
   ids: List<(Field, Id)> = match entry.role {
     :exhibit(exhibit) => [(:written_in, exhibit.written_in)]
     :translator(tool) => [(:from, tool.from), (:to, tool.to), (:written_in, tool.written_in)]
@@ -33,15 +51,7 @@ pub fn of(museum: Museum, entry: Item) -> EntryDraft {
     :language | :machine => []
   }
 
-  EntryDraft {
-    original: entry,
-    kind: entry.kind(),
-    name: entry.name,
-    codes: Map.of(ids, ((field, id)) => (field, field.spelling(museum, id))),
-    emblem: if entry.role is :exhibit(exhibit) { exhibit.emblem } else { :prompt },
-    is_lost: entry.is_lost,
-    note: entry.note,
-  }
+  Map.of(ids, ((field, id)) => (field, field.spelling(museum, id)))
 }
 
 fn Field.spelling(self, museum: Museum, id: Id) -> Text {
@@ -148,9 +158,7 @@ pub fn EntryDraft.save(self, edit museum: Museum) -> Id {
     }
   }
 
-  if @original is some(original) and museum.get(original.id) != original {
-    fail Problem { message: "This entry has changed in another tab. Cancel, and open it again." }
-  }
+  if @is_out_of_date(museum) { fail Problem { message: out_of_date } }
 
   var next = copy museum
   role = @role(edit next)
@@ -162,6 +170,12 @@ pub fn EntryDraft.save(self, edit museum: Museum) -> Id {
 
   museum = next
   id
+}
+
+// The form refers to codes by name, so it's also out of date if one of them has been renamed.
+fn EntryDraft.is_out_of_date(self, museum: Museum) -> Bool {
+  original = @original else return false
+  museum.get(original.id) != original or codes_of(museum, original) != @original_codes
 }
 
 fn EntryDraft.role(self, edit museum: Museum) -> Role {

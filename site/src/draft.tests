@@ -95,7 +95,8 @@ test "any sensible edit is saved in place, and no other" (
   place = Int(at) % before.items.size
   original = before.items[place]
   kind = original.kind()
-  entry = EntryDraft { ..filled(kind, "Bobbin", [first.text, second.text, third.text]), original }
+  codes = filled(kind, "Bobbin", [first.text, second.text, third.text]).codes
+  entry = EntryDraft { ..of(before, original), name: "Bobbin", codes }
 
   var museum = copy before
   if (kind == :translator and first.listed_as == second.listed_as)

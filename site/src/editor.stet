@@ -148,7 +148,9 @@ view Hints(entry: EntryDraft) {
 
 view RemoveButton(entry: Item, on.refuse: Text) {
   fn remove() {
-    collection.remove(entry) catch _ {
+    collection.remove(entry) catch refusal {
+      if refusal is :not_listed { return on.refuse(draft.out_of_date) }
+
       users = collection.current.items.filter(other => other.mentions(entry.id))
       names = wording.names(collection.current, users.map(other => other.id), "and")
       return on.refuse("{entry.name} can't be removed while it's named by {names}.")

@@ -16,7 +16,7 @@ pub type Museum { pub readonly items: List<Item> } where items.size <= max_items
 
 pub Museum is Json
 
-pub type Refusal = broken_reference | changed_kind | still_mentioned | full
+pub type Refusal = broken_reference | changed_kind | not_listed | still_mentioned | full
 
 // All that the entry names is a listed language or machine, and only a machine is imitated.
 pub spec fn refers_to_listed(entry: Item, items: [Item]) -> Bool {
@@ -139,13 +139,15 @@ pub fn Museum.set_lost(edit self, ids: [Id], is_lost: Bool) {
 
 // It takes the whole entry, since an id may have passed to another item.
 pub fn Museum.remove(edit self, entry: Item) {
-  claim fails == any other in old @items { other.mentions(entry.id) }
+  claim succeeds
+    == ((old @items).has(entry) and every other in old @items { not other.mentions(entry.id) })
   claim if fails { identical(self, old self) }
   claim if succeeds { @items == (old @items).filter(other => other.id != entry.id) }
 
   // Nothing goes but the very entry that the caller saw.
   claim every other in old @items { other == entry or @items.has(other) }
 
+  if not @items.has(entry) { fail Refusal.not_listed }
   if @items.any(other => other.mentions(entry.id)) { fail Refusal.still_mentioned }
   @items.retain(other => other.id != entry.id)
 }
