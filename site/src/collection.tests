@@ -64,3 +64,19 @@ test "two tabs keep each other's changes, and neither can undo the other's" {
   second.click("Undo")
   expect tally(first) == "6 of 12"
 }
+
+test "a change that the browser couldn't keep isn't lost to a reload without a question" {
+  tab = open_tab(address_of("First Egg"))
+  tab.set_storage_full(true)
+  tab.click("Mark as found")
+
+  // A test's tab says no when the browser asks whether to leave.
+  tab.reload()
+  expect tally(tab) == "6 of 12"
+
+  tab.set_storage_full(false)
+  tab.click(css(".wanted strong", text: "Plainsong"))
+  tab.click("Mark as found")
+  tab.reload()
+  expect tally(tab) == "7 of 12" and tab.is_disabled("Undo")
+}

@@ -123,3 +123,16 @@ test "a form that was left open doesn't part an exhibit from its renamed languag
   expect first.is_visible("This entry has changed in another tab. Cancel, and open it again.")
   expect first.value("Note") == "On loan."
 }
+
+test "Escape in a field with no suggestions doesn't throw the entry away" {
+  tab = open_tab("/")
+  tab.click("Add")
+  tab.type("Note", "Found in a drawer.")
+  tab.type("Written in", "Yarn")
+  tab.press("escape")
+  tab.click("Keep editing")
+  expect tab.value("Note") == "Found in a drawer."
+  tab.press("escape")
+  tab.click("Discard")
+  expect tab.count(css("dialog")) == 0 and tab.is_disabled("Undo")
+}
