@@ -136,3 +136,40 @@ test "Escape in a field with no suggestions doesn't throw the entry away" {
   tab.click("Discard")
   expect tab.count(css("dialog")) == 0 and tab.is_disabled("Undo")
 }
+
+type Alteration = name | code | picture | mark | note
+type Accident = escape | escape_again_and_again | reload | back
+
+test "whatever has been entered survives any accident" {
+  set_time_limit(120s)
+
+  (alteration, accident) = (each(Alteration.all), each(Accident.all))
+  tab = open_tab("/")
+  tab.click(if alteration is :picture { "Evensong, dark" } else { css(".wanted li:first-child a") })
+  tab.click("Edit")
+  match alteration {
+    :name => tab.type("Name", "Bobbin")
+    :code => tab.type("Written in", "Yarn")
+    :picture => tab.click("crown")
+    :mark => tab.click("It's lost")
+    :note => tab.type("Note", "On loan.")
+  }
+
+  match accident {
+    :escape => tab.press("escape")
+    :escape_again_and_again => for _ in 0..4 { tab.press("escape") }
+    :reload => tab.reload()
+    :back => tab.back()
+  }
+
+  if tab.is_visible("Keep editing") { tab.click("Keep editing") }
+  tab.press_in("Name", "enter")
+  expect tab.is_enabled("Undo")
+}
+
+test "an untouched form closes without a question" {
+  tab = open_tab("/")
+  tab.click(each("Add", "Edit"))
+  if each(true, false) { tab.press("escape") } else { tab.reload() }
+  expect tab.count(css("dialog")) == 0
+}
