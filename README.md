@@ -18,9 +18,11 @@ collection. It's written in Stet, whose pages are experimental, and has only bee
   through the steps. Underneath is what the item needs, and what it would bring back or keeps alive.
 - **A broken chain** shows its gap, and has a tab for each find that would mend it.
 - **Most wanted** ranks the lost tools. Pick one, press *Mark as found*, and see the screens light up.
-- ***Add*** lists an item of your own. A language or machine that you name is added with it.
+- ***Add*** lists an item of your own. A language or machine that you name is added with it. *Cancel*
+  drops what you've entered, while Escape, Back and a reload ask first.
 - The collection is kept in the browser. The folder button downloads it, opens another or starts an
-  empty one. Undo reaches back 100 changes, until you reload or another tab makes one.
+  empty one. Undo reaches back 100 changes, until you reload or another tab makes one. If the browser
+  can't save a change, the page says so, and asks before it's closed or reloaded.
 
 ## The rules
 

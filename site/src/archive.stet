@@ -71,7 +71,7 @@ fn may_replace() -> Bool {
 
   await dialog.confirm(
     "Replace your collection?",
-    detail: "Undo can bring it back, but only until you close or reload this page.",
+    detail: "Undo can bring it back, until you leave or reload this page, or another tab makes a change.",
     accept: "Replace",
     is_destructive: true,
   )

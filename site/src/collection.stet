@@ -1,4 +1,5 @@
 // The curator's collection, which is kept in the browser, and all that follows from it.
+import router
 import storage
 import extra/undo
 import widgets/toasts
@@ -23,6 +24,16 @@ pub live running = @exhibits.count(exhibit => ranking.is_running_exhibit(exhibit
 pub live is_unreadable = @saved.is_unreadable
 pub live can_undo = @history.can_undo()
 pub live can_redo = @history.can_redo()
+
+// Once a save has failed, this page has the only copy.
+live leaving = router.hold_before_leaving(@saved.has_failed, "Leave without saving your changes?")
+
+// Centering another item loses nothing.
+task allow_moves_within_page {
+  run while @leaving.is_held
+
+  @leaving.go_on()
+}
 
 // Makes a change as one step for Undo, and says what it did to the exhibits.
 fn change<R: Owned, E>(make_change: pure fn(edit Museum) -> R fails E) -> R fails E {

@@ -69,14 +69,18 @@ test "a change that the browser couldn't keep isn't lost to a reload without a q
   tab = open_tab(address_of("First Egg"))
   tab.set_storage_full(true)
   tab.click("Mark as found")
-
-  // A test's tab says no when the browser asks whether to leave.
-  tab.reload()
-  expect tally(tab) == "6 of 12"
-
-  tab.set_storage_full(false)
   tab.click(css(".wanted strong", text: "Plainsong"))
+  tab.back()
+  tab.forward()
+  expect tab.texts(css(".centerpiece h2")) == ["Plainsong"] and tab.browser_messages().is_empty()
+
+  is_still_full = each(true, false)
+  tab.set_storage_full(is_still_full)
   tab.click("Mark as found")
   tab.reload()
-  expect tally(tab) == "7 of 12" and tab.is_disabled("Undo")
+  if is_still_full {
+    expect tab.browser_messages() == ["Leave site?"]
+  } else {
+    expect tab.browser_messages().is_empty() and tally(tab) == "7 of 12"
+  }
 }

@@ -1,4 +1,5 @@
 // The form for adding, changing or removing an item.
+import router
 import text_search
 import widgets/combobox
 import widgets/dialog
@@ -18,16 +19,41 @@ pub fn open(entry: Item) { @opened = draft.of(collection.current, entry) }
 fn close() { @opened = none }
 
 pub view Editor() {
-  if @opened is some(start) {
-    // A stray click outside mustn't throw away what has been typed.
-    <dialog.AlertDialog class="editor" aria-labelledby="editor-title" on.close={close()}>
-      <EntryForm start={start}/>
-    </dialog.AlertDialog>
-  }
+  if @opened is some(start) { <EntryDialog start={start}/> }
 }
 
-view EntryForm(start: EntryDraft) {
+// A stray click, Escape or reload mustn't throw away what has been entered.
+view EntryDialog(start: EntryDraft) {
   var entry = start
+  live is_altered = @entry != start
+
+  action dismiss() {
+    skip if running
+
+    if not @is_altered or await may_discard() { close() }
+  }
+
+  task guard_entry {
+    run while @is_altered
+
+    await router.ask_before_leaving("Leave without saving this entry?")
+  }
+
+  <dialog.AlertDialog class="editor" aria-labelledby="editor-title" on.close={dismiss()}>
+    <EntryForm entry={edit @entry}/>
+  </dialog.AlertDialog>
+}
+
+fn may_discard() -> Bool {
+  await dialog.confirm(
+    "Discard what you've entered?",
+    accept: "Discard",
+    decline: "Keep editing",
+    is_destructive: true,
+  )
+}
+
+view EntryForm(edit entry: EntryDraft) {
   var problem: Text? = none
 
   fn save() {
@@ -37,7 +63,7 @@ view EntryForm(start: EntryDraft) {
     }
 
     close()
-    if start.original is none { address.center(id) }
+    if @entry.original is none { address.center(id) }
   }
 
   task forget_problem {
@@ -48,18 +74,18 @@ view EntryForm(start: EntryDraft) {
 
   <form on.submit={save()}>
     <h2 id="editor-title">
-      if start.original is some(original) {
+      if @entry.original is some(original) {
         "Edit {original.name}"
       } else {
         "Add {@entry.kind.with_article}"
       }
     </h2>
-    if start.original is none { <KindChoice kind={edit @entry.kind}/> }
+    if @entry.original is none { <KindChoice kind={edit @entry.kind}/> }
     <Fields entry={edit @entry}/>
     <Hints entry={@entry}/>
     if @problem is some(message) { <p class="alert danger" role="alert">{message}</p> }
     <footer>
-      if start.original is some(original) {
+      if @entry.original is some(original) {
         <RemoveButton entry={original} on.refuse={@problem = value}/>
       }
       <button type="button" on.click={close()}>"Cancel"</button>

@@ -158,8 +158,13 @@ test "whatever has been entered survives any accident" {
   match accident {
     :escape => tab.press("escape")
     :escape_again_and_again => for _ in 0..4 { tab.press("escape") }
-    :reload => tab.reload()
     :back => tab.back()
+    :reload => {
+      // A test's tab always agrees to leave, so all that it can show is that it was asked.
+      tab.reload()
+      expect tab.browser_messages() == ["Leave site?"]
+      return
+    }
   }
 
   if tab.is_visible("Keep editing") { tab.click("Keep editing") }
@@ -171,5 +176,5 @@ test "an untouched form closes without a question" {
   tab = open_tab("/")
   tab.click(each("Add", "Edit"))
   if each(true, false) { tab.press("escape") } else { tab.reload() }
-  expect tab.count(css("dialog")) == 0
+  expect tab.count(css("dialog")) == 0 and tab.browser_messages().is_empty()
 }
