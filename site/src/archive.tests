@@ -1,6 +1,6 @@
 import test_tabs { BrowserTab, css, open_tab, role }
 import ./helpers { add, address_of }
-import ./item { Exhibit, Translator }
+import ./item { Exhibit, Item, Translator }
 
 with test_tabs
 
@@ -122,4 +122,30 @@ test "the largest collection opens" {
   expect tab.count(css(".wanted li")) == 101
   tab.click(css("[role=tab]:nth-child(2)"))
   expect tab.count(css(".steps li")) == 251 and tab.count(css(".block.lost")) == 101
+}
+
+test "a download opens again though its notes take three bytes a letter" {
+  set_time_limit(120s)
+
+  var wordy = Museum()
+  wordy.put(Item { id: 1, name: "Loom", role: :language })
+  wordy.put(Item { id: 2, name: "Yarn", role: :language, note: "織".repeat(1_700_000) })
+  tab = open_tab("/")
+  tab.store(:local, "museum", json.encode(wordy))
+  tab.click("Your collection")
+  tab.click("Download")
+
+  friend = open_tab("/", browser: "friend")
+  drop(friend, tab.downloads()[0].body)
+  expect friend.texts(css(".centerpiece h2")) == ["Loom"]
+}
+
+test "the curator is told if a download wouldn't open again" {
+  tab = open_tab("/")
+  tab.store(:local, "museum", echoes)
+  tab.click("Your collection")
+  expect tab.texts(css(".archive .warning")) == [
+    "As it stands, a download wouldn't open again. “Echo” can't be listed. "
+      + "A translator has to turn one language into another.",
+  ]
 }
