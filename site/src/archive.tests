@@ -1,5 +1,6 @@
 import test_tabs { BrowserTab, css, open_tab, role }
-import ./helpers { add, address_of }
+import unicode
+import ./helpers { Plan, add, address_of }
 import ./item { Exhibit, Item, Translator }
 
 with test_tabs
@@ -148,4 +149,23 @@ test "the curator is told if a download wouldn't open again" {
     "As it stands, a download wouldn't open again. “Echo” can't be listed. "
       + "A translator has to turn one language into another.",
   ]
+}
+
+test "a download holds the whole collection, or else comes with a warning" (
+  plan: Plan,
+  name: Text,
+  note: Text,
+) {
+  set_time_limit(120s)
+
+  var kept = plan.museum()
+  kept.put(Item { ..kept.items[0], name: unicode.trim(name), note: unicode.trim(note) })
+  tab = open_tab("/")
+  tab.store(:local, "museum", json.encode(kept))
+  tab.click("Your collection")
+  tab.click("Download")
+
+  is_warned = tab.is_visible(css(".archive .warning"))
+  reopened = some(intake.read_file(tab.downloads()[0].text())) catch _ { none }
+  expect reopened == if is_warned { none } else { some(kept) }
 }
