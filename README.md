@@ -97,7 +97,8 @@ Whenever a file or the browser's saved collection is read, it's checked at run t
   around a name or a note are dropped, and so is a lost mark on an exhibit or a language.
 - What the browser has already saved isn't held to rule 8, so that nobody's collection becomes
   unreadable. If it has such a translator, that has to be mended or removed before a download of it
-  will open.
+  will open. A file can have up to 20 MB, which is more than a browser keeps. The page warns, above
+  *Download*, whenever the file wouldn't open again.
 
 ## Stet's parts
 

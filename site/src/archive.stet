@@ -9,11 +9,12 @@ import ./intake { Problem }
 import ./museum { Museum }
 import ./sample
 
-// A browser wouldn't keep more than this.
-const largest_file = 5_000_000
+// A browser keeps about five million letters, and each may take three bytes in a file.
+const most_megabytes = 20
 
 pub view Archive(on.close) {
   var problem: Text? = none
+  live obstacle = obstacle_to_reopening(collection.current)
 
   action switch_to(next: Museum) {
     skip if running
@@ -38,6 +39,9 @@ pub view Archive(on.close) {
     <div class="stack">
       <h2 id="archive-title">"Your collection"</h2>
       <p>"It's kept in this browser only. Download it to keep a copy, or to give it to someone."</p>
+      if @obstacle is some(reason) {
+        <p class="alert warning">"As it stands, a download wouldn't open again. {reason}"</p>
+      }
       <div class="row">
         <button class="primary" on.click={download()}>"Download"</button>
         <button on.click={switch_to(Museum())}>"Start an empty one"</button>
@@ -59,8 +63,23 @@ pub view Archive(on.close) {
   </dialog.Dialog>
 }
 
+fn file_text(museum: Museum) -> Text { json.pretty(json.encode(museum)) }
+
 fn download() {
-  Files.download(File([json.pretty(json.encode(collection.current))], "collection.json"))
+  Files.download(File([file_text(collection.current)], "collection.json"))
+}
+
+// What the browser has saved isn't held to a file's rules, so this tries the very file.
+fn obstacle_to_reopening(museum: Museum) -> Text? {
+  text = file_text(museum)
+  {
+    check_size(text.size)
+    _ = intake.read_file(text)
+  } catch problem {
+    return problem.message
+  }
+
+  none
 }
 
 // It only asks if there's work of the curator's own to lose.
@@ -77,8 +96,14 @@ fn may_replace() -> Bool {
   )
 }
 
+fn check_size(bytes: Int) {
+  if bytes > most_megabytes * 1_000_000 {
+    fail Problem { message: "It's larger than {most_megabytes} MB." }
+  }
+}
+
 fn read_museum(file: File) -> Museum {
-  if Files.size(file) > largest_file { fail Problem { message: "It's larger than 5 MB." } }
+  check_size(Files.size(file))
 
   text = await Files.read_text(file) else fail Problem { message: "It isn't text." }
   intake.read_file(text)

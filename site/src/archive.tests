@@ -169,3 +169,12 @@ test "a download holds the whole collection, or else comes with a warning" (
   reopened = some(intake.read_file(tab.downloads()[0].text())) catch _ { none }
   expect reopened == if is_warned { none } else { some(kept) }
 }
+
+test "a huge file is refused without hanging the page" {
+  set_time_limit(120s)
+
+  items = List.filled_by(200_000, id => Item { id, name: "{id}", role: :language })
+  tab = open_tab("/")
+  drop(tab, helpers.file_of(items))
+  expect tab.has_text(role(:alert), "It isn't a collection")
+}
