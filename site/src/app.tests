@@ -46,3 +46,15 @@ test "clicking and typing at random never breaks the page" {
 
   open_tab("/").run_random_steps(50)
 }
+
+test "a whole name centers that very item" {
+  tab = open_tab("/?item=15")
+  tab.click("Edit")
+  tab.type("Name", "Lóom")
+  tab.press("enter")
+  for (typed, name) in [("Loom", "Loom"), ("Lóom", "Lóom"), ("Wren code", "Wren")] {
+    tab.type("Center any item", typed)
+    tab.press("enter")
+    expect tab.texts(css(".centerpiece h2")) == [name]
+  }
+}

@@ -161,3 +161,16 @@ test "whatever another tab has done, an untouched form leaves it so" (
     expect is_saved == (is_current and not is_echo)
   }
 }
+
+test "a name that looks just like a listed one isn't taken for a new one" {
+  var museum = sample.collection()
+  _ = filled(:exhibit, "Sums", [each("Heron  II", "Heron\u{a0}II code", "Heron II\u{200b}")])
+    .save(edit museum)
+  expect named(museum, "Sums").written_in() == named(museum, "Heron II").id
+}
+
+test "a listed language isn't said to be a new machine" {
+  entry = filled(:exhibit, "Sums", ["Loom code"])
+  expect entry.newcomers(sample.collection()).is_empty()
+  expect refusal_of(entry) == "“Loom code” can't be added, since Loom is a language."
+}
