@@ -207,6 +207,12 @@ fn EntryDraft.code(self, field: Field, edit museum: Museum) -> Id {
   claim only_gained_idle_codes(old museum, museum)
   claim if succeeds { @names(field, result, museum.items) }
 
+  // Nothing is added under a name by which a listed item would be found.
+  claim every entry in museum.items {
+    (old museum).items.has(entry)
+      or every other in (old museum).items { not naming.answers_to(other, entry.name) }
+  }
+
   name = unicode.trim(@typed(field))
   if name.is_empty() { fail Problem { message: "Fill in “{field.label}”." } }
 

@@ -174,3 +174,41 @@ test "a listed language isn't said to be a new machine" {
   expect entry.newcomers(sample.collection()).is_empty()
   expect refusal_of(entry) == "“Loom code” can't be added, since Loom is a language."
 }
+
+// The page shows each of these as one space.
+table Space   | text: Str {
+  plain       | " "
+  doubled     | "  "
+  no_break    | "\u{a0}"
+  narrow      | "\u{202f}"
+  tab         | "\t"
+  soft_hyphen | "\u{ad} "
+  zero_width  | " \u{200b} "
+}
+
+test "a name finds its machine however it's spaced" (
+  listed: Space,
+  spaces: (Space, Space, Space),
+  says_code: Bool,
+) {
+  var museum = Museum()
+  machine = filled(:machine, "Éclair{listed.text}II", []).save(edit museum)
+  typed =
+    "{spaces.0.text}éclair{spaces.1.text}ii{spaces.2.text}{if says_code { "Code" } else { "" }}"
+  id = filled(:exhibit, "Sums", [typed]).save(edit museum)
+  expect museum.item(id).written_in() == machine
+}
+
+test "of two machines whose names look alike, an exhibit keeps its own" (one: Space, other: Space) {
+  if one == other { return }
+
+  var museum = Museum()
+  for id, space in [one, other] {
+    museum.put(Item { id, name: "Heron{space.text}II", role: :machine })
+    museum.put(Item { id: id + 2, name: "Sums {id}", role: :exhibit(Exhibit { written_in: id }) })
+  }
+
+  before = copy museum
+  for entry in before.items { _ = of(before, entry).save(edit museum) }
+  expect museum == before
+}
