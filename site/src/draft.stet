@@ -223,9 +223,15 @@ fn EntryDraft.code(self, field: Field, edit museum: Museum) -> Id {
     }
   }
 
-  id = museum.unused_id()
-  put(edit museum, new_code(id, field, name))
-  id
+  newcomer = new_code(museum.unused_id(), field, name)
+  if naming.find(museum, newcomer.name) is some(entry) {
+    fail Problem {
+      message: "“{name}” can't be added, since {entry.name} is {entry.kind().with_article}.",
+    }
+  }
+
+  put(edit museum, newcomer)
+  newcomer.id
 }
 
 // A new machine is taken to be gone, so that a slip of the keys can't make anything run.

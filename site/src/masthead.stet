@@ -6,6 +6,8 @@ import ./address
 import ./archive { Archive }
 import ./collection
 import ./editor
+import ./item { Item }
+import ./naming
 import ./symbols { ItemIcon }
 
 pub view Masthead() {
@@ -59,18 +61,19 @@ view HistoryButtons() {
   </button>
 }
 
-// Names that begin with what was typed come first, so a whole name and Enter finds that very item.
-fn search_order(name: Str, wanted: Str) -> (Bool, Text) {
-  folded = text_search.fold(name)
-  (not folded.starts_with(wanted), folded)
+// The item whose whole name was typed comes first, and then those whose names begin with it.
+fn search_order(entry: Item, named: Item?, wanted: Str) -> (Bool, Bool, Text) {
+  folded = text_search.fold(entry.name)
+  (entry != named, not folded.starts_with(wanted), folded)
 }
 
 view Finder() {
   var typed = ""
   live wanted = text_search.fold(@typed.trim())
+  live named = naming.find(collection.current, @typed)
   live matches = collection.current.items
-    .filter(entry => text_search.contains(entry.name, @wanted))
-    .sorted_by(entry => search_order(entry.name, @wanted))
+    .filter(entry => entry == @named or text_search.contains(entry.name, @wanted))
+    .sorted_by(entry => search_order(entry, @named, @wanted))
 
   <combobox.Combobox
     class="finder"

@@ -12,25 +12,31 @@ fn keys(entry: Item) -> List<Text> {
 }
 
 pub spec fn answers_to(entry: Item, name: Str) -> Bool {
-  any it in spellings(name) { keys(entry).has(it) }
+  keys(entry).has(unicode.name_key(name)) or looks_like(entry, as_shown(name))
 }
 
+// An item that has this very name comes before one whose name only looks like it.
 pub fn find(museum: Museum, name: Str) -> Item? {
   claim (result is none) == every entry in museum.items { not answers_to(entry, name) }
   claim if result is some(entry) { museum.items.has(entry) and answers_to(entry, name) }
 
-  for wanted in spellings(name) {
-    if museum.items.first_where(it => keys(it).has(wanted)) is some(entry) { return entry }
-  }
+  wanted = unicode.name_key(name)
+  if museum.items.first_where(it => keys(it).has(wanted)) is some(entry) { return entry }
 
-  none
+  shown = as_shown(name)
+  museum.items.first_where(it => looks_like(it, shown))
 }
 
-// Spaces after a machine's name are dropped when it's listed, so they don't count before "code".
-fn spellings(name: Str) -> List<Text> {
-  typed = unicode.name_key(name)
-  machine = typed.strip_suffix(" code") else return [typed]
-  [typed, "{unicode.trim(machine)} code"]
+fn looks_like(entry: Item, shown: Str) -> Bool { keys(entry).any(it => as_shown(it) == shown) }
+
+// A page shows any run of spaces as one, and some characters not at all.
+fn as_shown(name: Str) -> Text {
+  var visible = ""
+  for letter in name.chars {
+    if not unicode.is_default_ignorable(letter) { visible.push_char(letter) }
+  }
+
+  unicode.name_key(unicode.words(visible).join(" "))
 }
 
 pub spec fn are_sound(items: [Item]) -> Bool {
