@@ -35,8 +35,8 @@ states apart from its code.
 
 1. **A tool is used only after the chain has shown how to run it.** All that a step needs comes from
    earlier steps. A chain uses nothing that's lost, except the finds that it's asked to suppose. If
-   any such chain exists, one is found, and no other has a lower stack. (chain.stet, museum.stet and
-   tower.stet)
+   any such chain exists, one is found. It has no spare step, and no other has a lower stack.
+   (chain.stet, museum.stet and tower.stet)
 2. **A translator written in its own language can't start itself.** No step needs the code that it
    gives, and such a translator always scores 0. (chain.stet, item.stet and ranking.stet)
 3. **A lost tool's score is exact.** It counts just the exhibits that no chain can run today, and that
@@ -59,8 +59,9 @@ states apart from its code.
    opened on, and only if that hasn't changed since. (museum.stet and draft.stet)
 8. **The form and a file are held to the same rules.** Neither lets in a name that's blank, too long
    or taken, a translator from a code into itself, or an exhibit or language that's marked as lost.
-   A collection that's been read from a file is refused for nothing else. (intake.stet, naming.stet
-   and draft.stet)
+   A collection that's been read from a file is refused for nothing else. All its items are kept, and
+   lose only those marks and the spaces around a name or a note. (intake.stet, naming.stet and
+   draft.stet)
 
 The proofs stop at the values that those files work out. They don't cover the views or
 collection.stet, which passes the values between them, and they don't say that a call ends or never

@@ -114,10 +114,18 @@ pub fn assemble(parts: [Part]) -> Chain {
   chain
 }
 
+// Each step gives a goal, or something that another step needs.
+pub spec fn has_no_spare_step(chain: Chain, goals: [Id]) -> Bool {
+  every step in chain.steps {
+    goals.has(step.gives) or any user in chain.steps { user.needs.has(step.gives) }
+  }
+}
+
 // The same chain without the steps that the goals can do without.
 pub fn Chain.only_for(self, goals: [Id]) -> Chain {
   claim every step in result.steps { @steps.has(step) }
   claim every goal in goals { result.runs(goal) == @runs(goal) }
+  claim has_no_spare_step(result, goals)
 
   wanted = @codes_behind(goals)
   var shorter = Chain()
@@ -129,6 +137,11 @@ pub fn Chain.only_for(self, goals: [Id]) -> Chain {
     if wanted.has(step.gives) { shorter.add(step) }
   }
 
+  // A code is wanted for the sake of a step that's kept too. Saying so makes the proof quicker.
+  prove every step in @steps {
+    if wanted.has(step.gives) { shorter.steps.has(step) }
+  }
+
   shorter
 }
 
@@ -136,12 +149,19 @@ pub fn Chain.only_for(self, goals: [Id]) -> Chain {
 fn Chain.codes_behind(self, goals: [Id]) -> Set<Id> {
   claim every goal in goals { result.has(goal) }
   claim every step in @steps { has_needs_of(result, step) }
+  claim every code in result { goals.has(code) or is_needed_by(result, @steps, code) }
 
   var wanted = Set.of(goals)
   for step in reverse @steps {
+    invariant every code in wanted { goals.has(code) or is_needed_by(wanted, @steps, code) }
+
     // A step only needs earlier ones, so one pass from the end is enough.
     if wanted.has(step.gives) {
-      for need in step.needs { wanted.add(need) }
+      for need in step.needs {
+        invariant every code in wanted { goals.has(code) or is_needed_by(wanted, @steps, code) }
+
+        wanted.add(need)
+      }
     }
   }
 
@@ -150,6 +170,10 @@ fn Chain.codes_behind(self, goals: [Id]) -> Set<Id> {
 
 spec fn has_needs_of(wanted: Set<Id>, step: Part) -> Bool {
   not wanted.has(step.gives) or every need in step.needs { wanted.has(need) }
+}
+
+spec fn is_needed_by(wanted: Set<Id>, steps: [Part], code: Id) -> Bool {
+  any user in steps { wanted.has(user.gives) and user.needs.has(code) }
 }
 
 // No part that could be started would add anything to the chain.

@@ -21,6 +21,10 @@ pub spec fn makes_sense(entry: Item) -> Bool {
 
 // Mends what isn't worth a refusal.
 pub fn tidied(entry: Item) -> Item {
+  claim result.id == entry.id and result.role == entry.role
+  claim result.name == unicode.trim(entry.name) and result.note == unicode.trim(entry.note)
+  claim result.is_lost == (entry.is_lost and entry.role is not :exhibit(_) | :language)
+
   is_lost = entry.is_lost and entry.kind().can_be_lost()
   Item { ..entry, name: unicode.trim(entry.name), is_lost, note: unicode.trim(entry.note) }
 }
@@ -34,6 +38,16 @@ pub fn check_entry(entry: Item) {
 pub fn read_file(text: Str) -> Museum {
   claim if succeeds {
     naming.are_sound(result.items) and every entry in result.items { makes_sense(entry) }
+  }
+
+  // All of the file's items are kept, and a sound one is never refused.
+  claim match json.try_decode<Museum>(text) {
+    some(decoded) => {
+      tidy = decoded.items.map(tidied)
+      is_sound = naming.are_sound(tidy) and every entry in tidy { makes_sense(entry) }
+      if succeeds { result.items == tidy } else { not is_sound }
+    }
+    none => fails
   }
 
   opened = json.try_decode<Museum>(text)

@@ -73,6 +73,7 @@ pub fn build(museum: Museum, subject: Item, found: [Id]) -> Tower {
 
   // Of several chains, the one with the lowest stack is shown.
   claim if result.steps is some(shown) { chain.is_lowest(shown, museum.parts(found: found)) }
+  claim if result.steps is some(shown) { chain.has_no_spare_step(shown, subject.goals()) }
 
   // There's only a gap where a code can't be run, and the reason that's given for it is true.
   claim every block in result.blocks {
