@@ -10,6 +10,22 @@ collection. It's written in Stet, whose pages are experimental, and has only bee
     stet prove
     stet release        # writes the site to site/dist
 
+## Questions for the owner
+
+1. **Should a set of finds be the smallest there is?** When no single find is enough, the page names
+   one set with no spare tool, and which one depends on the catalogue's order. It can name ten tools
+   where two others would do. Scores aren't affected. Finding the smallest takes a search that can
+   grow exponentially, so it would need a cut-off.
+2. **Should names that only look alike be refused?** The *Name* field and a file accept “Heron II”
+   again with a doubled space, or a name made only of invisible characters. Refusing those would keep
+   any earlier download that has one from opening.
+3. **Should the collection outlast a crash of the browser?** A browser that's killed can lose its last
+   minute of saves. Stet's `:unsent` area would keep them, but every saved collection would have to
+   be moved there, and an earlier version of the page wouldn't find it.
+4. **Should the page hand back a saved collection that it can't read?** It shows a warning and the
+   sample. The next change ends the warning and moves the old text to the key `museum.unread`, which
+   only the browser's developer tools can reach. The warning could offer it as a download.
+
 ## Using it
 
 - **The screens along the top** are the exhibits, and those that can be run are lit.
@@ -89,7 +105,6 @@ Whenever a file or the browser's saved collection is read, it's checked at run t
 - A machine that's gone isn't a tool, so it isn't ranked. Center it to see what a working one would do.
 - An emulator imitates a machine, and never a language. A translator may read or write either.
 - Of several chains, the one with the lowest stack is shown. It may not have the fewest steps.
-- A set of finds has no spare tool, but may not be the smallest set there is.
 - Centering a lost item imagines it found, and centering a survivor imagines it lost. For a survivor
   whose code doesn't run anyway, the page imagines that code running. For an exhibit or a language,
   it imagines the code running if it doesn't, and stopping if it does.
