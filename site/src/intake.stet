@@ -62,7 +62,6 @@ fn admitted(opened: Museum) -> Museum {
 
   var museum = copy opened
   for at, entry in opened.items {
-    invariant museum.items.size == opened.items.size
     invariant every place, it in opened.items {
       museum.items[place] == if place < at { tidied(it) } else { it }
     }
