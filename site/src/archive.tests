@@ -162,8 +162,10 @@ test "a download holds the whole collection, or else comes with a warning" (
   kept.put(Item { ..kept.items[0], name: unicode.trim(name), note: unicode.trim(note) })
   tab = open_tab("/")
   tab.store(:local, "museum", json.encode(kept))
-  tab.click("Your collection")
-  tab.click("Download")
+
+  // A generated name may be the same as a button's.
+  tab.click(css(".masthead [aria-label='Your collection']"))
+  tab.click(css(".archive button", text: "Download"))
 
   is_warned = tab.is_visible(css(".archive .warning"))
   reopened = some(intake.read_file(tab.downloads()[0].text())) catch _ { none }
