@@ -1,5 +1,7 @@
-import test_tabs { css, open_tab }
-import ./helpers { address_of }
+import json
+import test_tabs { BrowserTab, css, open_tab }
+import ./helpers { address_of, with_roads }
+import ./museum { Museum }
 
 with test_tabs
 
@@ -52,4 +54,37 @@ test "finds that only work together share a tab" {
 test "an address that names nothing shows the first exhibit" {
   tab = open_tab(each("/?item=999", "/?item=abc&with=-"))
   expect tab.texts(css(".centerpiece h2")) == ["Moth & Candle"]
+}
+
+fn open_with(saved: Museum) -> BrowserTab {
+  tab = open_tab("/")
+  tab.store(:local, "museum", json.encode(saved))
+  tab
+}
+
+fn together(tools: Str) -> Text {
+  "It can't be run today. No single find would put that right, but {tools} would together."
+}
+
+test "two finds are named where ten others would also do" {
+  tab = open_with(with_roads([2, 10]))
+  expect tab.texts(css(".verdict")) == [together("A1 and A2")]
+  expect tab.texts(css(".wanted .score")).join("") == "0".repeat(12)
+  tab.click("With A1 and A2")
+  tab.click("Mark A1 and A2 as found")
+  expect tab.texts(css(".lit")) == ["Sums"]
+}
+
+test "the shorter road is named, wherever it's listed" {
+  (lengths, tools) = each(([5, 7], "A1, A2, A3, A4 and A5"), ([7, 5], "B1, B2, B3, B4 and B5"))
+  tab = open_with(with_roads(lengths))
+  expect tab.texts(css(".verdict")) == [together(tools)] and tab.is_visible("With {tools}")
+}
+
+test "two finds are picked out of a full catalogue" {
+  set_time_limit(120s)
+
+  full = with_roads([2] + List.filled(26, 10))
+  expect full.items.size == 500
+  expect open_with(full).texts(css(".verdict")) == [together("A1 and A2")]
 }

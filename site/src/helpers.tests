@@ -68,6 +68,34 @@ fn renumbered(entry: Item, new_id: fn(Id) -> Id) -> Item {
   Item { ..entry, id: new_id(entry.id), role }
 }
 
+// Sums is written in Ash, and the Mill works. Each road is that many lost translators, which lead
+// from Ash to Mill code. The first road's are A1, A2 and so on, and the second's are B1, B2.
+pub fn with_roads(lengths: [Int]) -> Museum {
+  var museum = Museum()
+  mill = add_named(edit museum, "Mill", :machine)
+  ash = add_named(edit museum, "Ash", :language)
+  _ = add_named(edit museum, "Sums", :exhibit(Exhibit { written_in: ash }))
+  for road, length in lengths {
+    letters = "{Char(u8('A' + road % 26))}".repeat(road / 26 + 1)
+    var from = ash
+    for step in 1..=length {
+      name = "{letters}{step}"
+      to = if step == length { mill } else { add_named(edit museum, "After {name}", :language) }
+      role = Role.translator(Translator { from, to, written_in: mill })
+      _ = add_named(edit museum, name, role, is_lost: true)
+      from = to
+    }
+  }
+
+  museum
+}
+
+fn add_named(edit museum: Museum, name: Str, role: Role, is_lost: Bool = false) -> Id {
+  id = museum.unused_id()
+  museum.put(Item { id, name, role, is_lost })
+  id
+}
+
 pub fn file_of(items: List<Item>) -> Text { "\{\"items\":{json.encode(items)}}" }
 
 pub fn add(edit museum: Museum, role: Role, is_lost: Bool) {
