@@ -22,6 +22,12 @@ spec fn is_needed(museum: Museum, finds: [Id], id: Id, goals: [Id]) -> Bool {
   }
 }
 
+spec fn takes_at_least(museum: Museum, count: Int, goals: [Id]) -> Bool {
+  every finds: List<Id> {
+    if finds.size < count { not would_run(museum, finds, goals) }
+  }
+}
+
 fn is_enough(museum: Museum, found: [Id], goals: [Id]) -> Bool {
   claim result == would_run(museum, found, goals)
 
@@ -43,6 +49,12 @@ pub fn find(museum: Museum, goals: [Id]) -> Prospect {
   // Nobody is sent looking for what isn't a lost tool, or for one that the rest could do without.
   claim if result is :all_of(tools) {
     every id in tools { everything.has(id) and is_needed(museum, tools, id, goals) }
+  }
+
+  // No smaller set would do, if two finds are enough or at most 12 tools are lost.
+  claim if result is :all_of(tools)
+      and (everything.size <= 12 or not takes_at_least(museum, 3, goals)) {
+    takes_at_least(museum, tools.size, goals)
   }
 
   claim if result is :out_of_reach { not would_run(museum, everything, goals) }

@@ -1,5 +1,7 @@
+import random
 import ./by_hand { at_hand, running_codes }
-import ./helpers { Code, Plan, Sketch, museum_of, named }
+import ./helpers { Code, Plan, Sketch, add, museum_of, named }
+import ./item { Emulator, Exhibit, Role, Translator }
 import ./sample
 
 fn for_sample(name: Str) -> Prospect {
@@ -47,4 +49,52 @@ test "the advice on an exhibit holds when it's tried by hand" (plan: Plan) {
 
 fn lights_up(museum: Museum, found: [Id], code: Id) -> Bool {
   running_codes(at_hand(museum.items, found: found)).has(code)
+}
+
+// Only the first of eight machines works. Tools mostly rest on the few codes just before the one
+// that they run, so the last codes take several finds, by ways that cross and share tools.
+fn tangle(seed: u32) -> Museum {
+  var rng = random.new(seed), museum = Museum()
+  for id in 1..=8 { add(edit museum, :machine, id > 1) }
+  for written_in in 1..=8 { add(edit museum, :exhibit(Exhibit { written_in }), false) }
+
+  var codes = List.filled_by(14, at => 2 + at % 7)
+  rng.shuffle(edit codes)
+  for at, from in codes {
+    to = max(1, from - 1 - rng.below(3))
+    written_in = if rng.below(5) == 0 { 1 + rng.below(8) } else { max(1, from - 1 - rng.below(3)) }
+    role: Role = if rng.below(3) == 0 {
+      :emulator(Emulator { imitates: from, written_in })
+    } else {
+      :translator(Translator { from, to, written_in })
+    }
+
+    add(edit museum, role, at % 5 != 0)
+  }
+
+  museum
+}
+
+fn sets_of(size: Int, ids: [Id]) -> List<List<Id>> {
+  if size == 0 { return [[]] }
+
+  var sets = List<List<Id>>()
+  for at, id in ids {
+    for rest in sets_of(size - 1, ids[..at]) { sets.push(rest + [id]) }
+  }
+
+  sets
+}
+
+test "no smaller set of finds works when each is tried by hand" (seed: u32, other_goal: Code) {
+  museum = tangle(seed)
+  lost = museum.items.filter(by_hand.is_lost_tool).map(tool => tool.id)
+  goals: List<Id> = [8, other_goal]
+  for finds in find(museum, goals).rescues() {
+    expect finds == lost.filter(id => finds.has(id))
+    expect goals.all(goal => lights_up(museum, finds, goal))
+    for fewer in sets_of(finds.size - 1, lost) {
+      expect not goals.all(goal => lights_up(museum, fewer, goal))
+    }
+  }
 }
