@@ -88,3 +88,14 @@ test "two finds are picked out of a full catalogue" {
   expect full.items.size == 500
   expect open_with(full).texts(css(".verdict")) == [together("A1 and A2")]
 }
+
+test "a search that's cut short says so, and names a set with no spare tool" {
+  set_time_limit(120s)
+
+  tab = open_with(with_roads([9] + List.filled(25, 10)))
+  tools = "Z1, Z2, Z3, Z4, Z5, Z6, Z7, Z8, Z9 and Z10"
+  expect tab.texts(css(".verdict")) == ["{together(tools)} A smaller set may exist."]
+  tab.click("With {tools}")
+  tab.click("Mark {tools} as found")
+  expect tab.texts(css(".lit")) == ["Sums"]
+}

@@ -1,12 +1,20 @@
 // What would have to be found before some codes could all be run.
 import ./chain { Id, assemble, can_run }
+import ./fewest { Search }
 import ./museum { Museum }
+
+// How many sets the search for three or more finds may try. It's a count and not a time, so that
+// every computer gives the same answer.
+const most_tries = 10_000
+
+// With no more lost tools than this, the search is never cut short.
+const few_tools = 12
 
 // The ids are those of lost tools.
 pub type Prospect =
   | runs_today
-  | any_of(List<Id>)  // Each of these is enough by itself.
-  | all_of(List<Id>)  // No one tool is enough, but these are together.
+  | any_of(List<Id>)                            // Each of these is enough by itself.
+  | all_of(tools: List<Id>, is_smallest: Bool)  // No one tool is enough, but these are together.
   | out_of_reach
 
 spec fn would_run(museum: Museum, found: [Id], goals: [Id]) -> Bool {
@@ -41,20 +49,28 @@ pub fn find(museum: Museum, goals: [Id]) -> Prospect {
     not tools.is_empty() and tools == everything.filter(id => would_run(museum, [id], goals))
   }
 
-  claim if result is :all_of(tools) {
+  claim if result is :all_of(tools, _) {
     would_run(museum, tools, goals)
       and every id in everything { not would_run(museum, [id], goals) }
   }
 
   // Nobody is sent looking for what isn't a lost tool, or for one that the rest could do without.
-  claim if result is :all_of(tools) {
+  claim if result is :all_of(tools, _) {
     every id in tools { everything.has(id) and is_needed(museum, tools, id, goals) }
   }
 
   // No smaller set would do, if two finds are enough or at most 12 tools are lost.
-  claim if result is :all_of(tools)
+  claim if result is :all_of(tools, _)
       and (everything.size <= 12 or not takes_at_least(museum, 3, goals)) {
     takes_at_least(museum, tools.size, goals)
+  }
+
+  claim if result is :all_of(tools, is_smallest) {
+    if is_smallest {
+      takes_at_least(museum, tools.size, goals)
+    } else {
+      everything.size > 12 and takes_at_least(museum, 3, goals)
+    }
   }
 
   claim if result is :out_of_reach { not would_run(museum, everything, goals) }
@@ -65,7 +81,26 @@ pub fn find(museum: Museum, goals: [Id]) -> Prospect {
   if not is_enough(museum, lost, goals) { return :out_of_reach }
 
   singles = lost.filter(id => is_enough(museum, [id], goals))
-  if singles.is_empty() { :all_of(without_spares(museum, lost, goals)) } else { :any_of(singles) }
+  if not singles.is_empty() { return :any_of(singles) }
+
+  known = without_spares(museum, lost, goals)
+  tools = smallest(museum, known, goals) catch _ { return :all_of(known, false) }
+  :all_of(tools, true)
+}
+
+// Tries each size in turn, up to that of a set that's known to be enough.
+fn smallest(museum: Museum, known: [Id], goals: [Id]) -> List<Id> {
+  lost = museum.lost_tools()
+  search = Search(museum.parts(), lost.filter_map(tool => tool.part()), goals)
+  var tries_left: Size? = none
+  for size in 2..known.size {
+    if size == 3 and lost.size > few_tools { tries_left = most_tries }
+    if search.within(size, edit tries_left) is some(finds) {
+      return lost.map(tool => tool.id).filter(id => finds.any(part => part.id == id))
+    }
+  }
+
+  known
 }
 
 // Leaves out each tool that the rest can do without. A different choice might need fewer.
@@ -95,7 +130,7 @@ fn without_spares(museum: Museum, tools: [Id], goals: [Id]) -> List<Id> {
 pub fn Prospect.rescues(self) -> List<List<Id>> {
   match self {
     :any_of(tools) => tools.map(id => [id])
-    :all_of(tools) => [tools]
+    :all_of(tools, _) => [tools]
     :runs_today | :out_of_reach => []
   }
 }

@@ -1,6 +1,6 @@
 import random
 import ./by_hand { at_hand, running_codes }
-import ./helpers { Code, Plan, Sketch, add, museum_of, named }
+import ./helpers { Code, Plan, Sketch, add, museum_of, named, with_roads }
 import ./item { Emulator, Exhibit, Role, Translator }
 import ./sample
 
@@ -15,12 +15,12 @@ expect for_sample("Moth & Candle") == :runs_today
 expect for_sample("Star Almanac") == :any_of(ids(["Clockwork Ghost"]))
 expect for_sample("Evensong") == :any_of(ids(["Unraveler", "Plainsong", "Clockwork Ghost"]))
 expect for_sample("Ouroboros") == :any_of(ids(["First Egg"]))
-expect for_sample("Harbor Payroll") == :all_of(ids(["Reckoner", "Sheepskin"]))
+expect for_sample("Harbor Payroll") == :all_of(ids(["Reckoner", "Sheepskin"]), true)
 expect for_sample("Mirror Chess") == :out_of_reach
 
 test "no tool of a set can be left out" (sketches: List<Sketch>, goal: Code, other_goal: Code) {
   museum = museum_of(sketches)
-  :all_of(tools) = find(museum, [goal, other_goal]) else return
+  :all_of(tools, _) = find(museum, [goal, other_goal]) else return
   for spare in tools {
     expect museum.item(spare).is_lost_tool()
     expect not is_enough(museum, tools.filter(id => id != spare), [goal, other_goal])
@@ -97,4 +97,34 @@ test "no smaller set of finds works when each is tried by hand" (seed: u32, othe
       expect not goals.all(goal => lights_up(museum, fewer, goal))
     }
   }
+}
+
+type RoadLength = Int where 2 <= it <= 10
+type Roads = List<RoadLength> where 1 <= it.size <= 26
+
+test "a whole road is named, and it's the shortest unless the search may be cut short" (
+  roads: Roads,
+) {
+  lengths = roads.map(length => Int(length))
+  museum = with_roads(lengths)
+  :all_of(tools, is_smallest) =
+    find(museum, named(museum, "Sums").goals()) else panic("any road would do")
+  expect lengths.has(tools.size) and lights_up(museum, tools, named(museum, "Ash").id)
+  if is_smallest {
+    expect tools.size == lengths.min()
+  } else {
+    expect lengths.sum() > 12 and not lengths.has(2)
+  }
+}
+
+test "lost tools that have no bearing on an exhibit don't use up the search" {
+  var museum = with_roads([4, 10])
+  for _ in 0..200 {
+    from = museum.unused_id()
+    add(edit museum, :language, false)
+    add(edit museum, :translator(Translator { from, to: 1, written_in: 1 }), true)
+  }
+
+  shortest = ["A1", "A2", "A3", "A4"].map(name => named(museum, name).id)
+  expect find(museum, named(museum, "Sums").goals()) == :all_of(shortest, true)
 }

@@ -31,7 +31,11 @@ pub fn verdict(museum: Museum, entry: Item, outlook: Prospect) -> Text {
   match outlook {
     :runs_today => today
     :any_of(tools) => "{today} Finding {names(museum, tools, "or")} would put that right."
-    :all_of(tools) => "{today} No single find would put that right, but {names(museum, tools, "and")} would together."
+    :all_of(tools, is_smallest) => {
+      finds = names(museum, tools, "and")
+      doubt = if is_smallest { "" } else { " A smaller set may exist." }
+      "{today} No single find would put that right, but {finds} would together.{doubt}"
+    }
     :out_of_reach => "{today} Finding every lost tool in the catalogue wouldn't change that."
   }
 }
