@@ -1,14 +1,8 @@
 // What would have to be found before some codes could all be run.
-import ./chain { Id, assemble, can_run }
+import ./chain { Id, can_run }
 import ./fewest { Search }
 import ./museum { Museum }
-
-// How many sets the search for three or more finds may try. It's a count and not a time, so that
-// every computer gives the same answer.
-const most_tries = 10_000
-
-// With no more lost tools than this, the search is never cut short.
-const few_tools = 12
+import ./reach { Toolkit }
 
 // The ids are those of lost tools.
 pub type Prospect =
@@ -39,7 +33,7 @@ spec fn takes_at_least(museum: Museum, count: Int, goals: [Id]) -> Bool {
 fn is_enough(museum: Museum, found: [Id], goals: [Id]) -> Bool {
   claim result == would_run(museum, found, goals)
 
-  assemble(museum.parts(found: found)).runs_all(goals)
+  reach.has_all(Toolkit(museum.parts(found: found)).running_codes(), goals)
 }
 
 pub fn find(museum: Museum, goals: [Id]) -> Prospect {
@@ -88,19 +82,13 @@ pub fn find(museum: Museum, goals: [Id]) -> Prospect {
   :all_of(tools, true)
 }
 
-// Tries each size in turn, up to that of a set that's known to be enough.
+// The fewest finds that are enough, in the catalogue's order.
 fn smallest(museum: Museum, known: [Id], goals: [Id]) -> List<Id> {
   lost = museum.lost_tools()
   search = Search(museum.parts(), lost.filter_map(tool => tool.part()), goals)
-  var tries_left: Size? = none
-  for size in 2..known.size {
-    if size == 3 and lost.size > few_tools { tries_left = most_tries }
-    if search.within(size, edit tries_left) is some(finds) {
-      return lost.map(tool => tool.id).filter(id => finds.any(part => part.id == id))
-    }
-  }
-
-  known
+  finds = search.smallest_under(known.size) else return known
+  ids = finds.map(part => part.id)
+  lost.map(tool => tool.id).filter(id => ids.has(id))
 }
 
 // Leaves out each tool that the rest can do without. A different choice might need fewer.
