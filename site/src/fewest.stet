@@ -4,6 +4,8 @@
 import ./chain { Id, Part, can_run }
 import ./reach { Toolkit, has_all, includes, is_next, is_settled }
 
+part proofs/fewest
+
 // How many sets the search for three or more finds may try. It's a count and not a time, so that
 // every computer gives the same answer.
 const most_tries = 10_000
@@ -20,6 +22,7 @@ pub type Search {
   pub readonly goals: List<Id>,
   wanted: Set<Id>,
 }
+  claim @at_hand.parts.size + @lost.size <= Size.max_items()
   claim has_all(@wanted, @goals)
   claim has_needs_of(@wanted, @at_hand.parts) and has_needs_of(@wanted, @lost)
 
@@ -44,8 +47,12 @@ fn codes_behind(parts: [Part], goals: [Id]) -> Set<Id> {
   }
 }
 
+pub spec fn Search.parts_with(self, finds: [Part]) -> [Part] {
+  @at_hand.parts + @lost.filter(tool => finds.has(tool))
+}
+
 pub spec fn Search.would_do(self, finds: [Part]) -> Bool {
-  every goal in @goals { can_run(@at_hand.parts + finds, goal) }
+  every goal in @goals { can_run(@parts_with(finds), goal) }
 }
 
 pub spec fn Search.takes_at_least(self, count: Int) -> Bool {
@@ -68,6 +75,12 @@ pub fn Search.smallest_under(self, known: Size) -> List<Part>? {
   is_limited = @lost.size > few_tools
   var best: List<Part>? = none, least: Size = 0, enough = known, tries_left: Size? = none
   while least < enough {
+    invariant @takes_at_least(least) and (tries_left is none or (is_limited and least >= 3))
+    invariant match best {
+      some(finds) => @is_choice(finds, known - 1) and @would_do(finds) and enough == finds.size
+      none => enough == known
+    }
+
     if is_limited and least == 3 { tries_left = most_tries }
 
     // A limited search spends its tries on the small sets. A full one is quicker from the top down.
@@ -115,13 +128,19 @@ fn Search.would_help(self, tool: Part, running: Set<Id>) -> Bool {
 
 // Starting from these codes, the parts at hand and the finds can't come to rest short of the goals.
 spec fn Search.leads_to_goals(self, running: Set<Id>, finds: [Part]) -> Bool {
-  every end: Set<Id> {
-    if includes(end, running) and @is_at_rest(end, finds) { has_all(end, @goals) }
+  every end: SpecSet<Id> {
+    if @could_end_at(end, running, finds) {
+      every goal in @goals { end.has(goal) }
+    }
   }
 }
 
-spec fn Search.is_at_rest(self, end: Set<Id>, finds: [Part]) -> Bool {
-  is_settled(end, @at_hand.parts) and every tool in finds { not @would_help(tool, end) }
+spec fn Search.could_end_at(self, end: SpecSet<Id>, running: Set<Id>, finds: [Part]) -> Bool {
+  @at_hand.could_end_at(end, running) and every tool in finds {
+    if @wanted.has(tool.gives) and every need in tool.needs { end.has(need) } {
+      end.has(tool.gives)
+    }
+  }
 }
 
 // Goes on from the codes that are running, without any tool for the codes in `passed`.
@@ -140,6 +159,7 @@ fn Search.go_on(
 
   claim if succeeds and result is none { @is_hopeless(running, passed, most) }
 
+  prove @could_end_at(SpecSet.of(running.keys()), running, [])
   if has_all(running, @goals) { return [] }
   if most == 0 { return none }
 
@@ -160,6 +180,13 @@ fn Search.go_on(
     proof one_try_covers_its_code(self, running, more, before, tried, tool.gives, most)
   }
 
+  // None of the other tools could be the first to help.
+  prove every finds: List<Part> {
+    if @is_choice(finds, most) and every tool in finds { not tried.has(tool.gives) } {
+      @could_end_at(SpecSet.of(running.keys()), running, finds)
+    }
+  }
+
   none
 }
 
@@ -169,37 +196,4 @@ spec fn Search.is_hopeless(self, running: Set<Id>, passed: Set<Id>, most: Int) -
       not @leads_to_goals(running, finds)
     }
   }
-}
-
-proof fn one_try_covers_its_code(
-  search: Search,
-  running: Set<Id>,
-  more: Set<Id>,
-  before: Set<Id>,
-  after: Set<Id>,
-  code: Id,
-  most: Int,
-) {
-  require every it in after { it == code or before.has(it) }
-  require more.has(code) and includes(more, running)
-  require search.is_hopeless(more, before, most - 1)
-  claim if search.is_hopeless(running, after, most) { search.is_hopeless(running, before, most) }
-
-  prove every finds: List<Part> {
-    if search.is_choice(finds, most)
-        and (every tool in finds { not before.has(tool.gives) })
-        and any tool in finds { tool.gives == code } {
-      not search.leads_to_goals(running, finds)
-    }
-  } by {
-    rest = finds.filter(tool => tool.gives != code)
-    prove search.is_choice(rest, most - 1)
-    prove not search.leads_to_goals(more, rest)
-  }
-}
-
-proof fn leading_is_running(search: Search, today: Set<Id>, finds: [Part]) {
-  require every code in today { can_run(search.at_hand.parts, code) }
-  require every tool in finds { search.lost.has(tool) }
-  claim search.would_do(finds) == search.leads_to_goals(today, finds)
 }

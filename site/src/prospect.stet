@@ -1,8 +1,10 @@
 // What would have to be found before some codes could all be run.
-import ./chain { Id, can_run }
+import ./chain { Id, Part, can_run }
 import ./fewest { Search }
 import ./museum { Museum }
 import ./reach { Toolkit }
+
+part proofs/prospect
 
 // The ids are those of lost tools.
 pub type Prospect =
@@ -24,9 +26,15 @@ spec fn is_needed(museum: Museum, finds: [Id], id: Id, goals: [Id]) -> Bool {
   }
 }
 
+spec fn are_lost_tools(museum: Museum, ids: [Id]) -> Bool {
+  every id in ids {
+    any tool in museum.lost_tools() { tool.id == id }
+  }
+}
+
 spec fn takes_at_least(museum: Museum, count: Int, goals: [Id]) -> Bool {
   every finds: List<Id> {
-    if finds.size < count { not would_run(museum, finds, goals) }
+    if finds.size < count and are_lost_tools(museum, finds) { not would_run(museum, finds, goals) }
   }
 }
 
@@ -53,12 +61,7 @@ pub fn find(museum: Museum, goals: [Id]) -> Prospect {
     every id in tools { everything.has(id) and is_needed(museum, tools, id, goals) }
   }
 
-  // No smaller set would do, if two finds are enough or at most 12 tools are lost.
-  claim if result is :all_of(tools, _)
-      and (everything.size <= 12 or not takes_at_least(museum, 3, goals)) {
-    takes_at_least(museum, tools.size, goals)
-  }
-
+  // No smaller set would do. That's only left open if over 12 tools are lost, and no two would do.
   claim if result is :all_of(tools, is_smallest) {
     if is_smallest {
       takes_at_least(museum, tools.size, goals)
@@ -79,16 +82,43 @@ pub fn find(museum: Museum, goals: [Id]) -> Prospect {
 
   known = without_spares(museum, lost, goals)
   tools = smallest(museum, known, goals) catch _ { return :all_of(known, false) }
+  proof smallest_has_no_spare(museum, tools, goals)
   :all_of(tools, true)
 }
 
 // The fewest finds that are enough, in the catalogue's order.
 fn smallest(museum: Museum, known: [Id], goals: [Id]) -> List<Id> {
-  lost = museum.lost_tools()
-  search = Search(museum.parts(), lost.filter_map(tool => tool.part()), goals)
+  proved require are_lost_tools(museum, known) and would_run(museum, known, goals)
+  claim if fails {
+    museum.lost_tools().size > 12 and takes_at_least(museum, 3, goals)
+  }
+
+  claim if succeeds {
+    would_run(museum, result, goals) and takes_at_least(museum, result.size, goals)
+  }
+
+  claim if succeeds { are_lost_tools(museum, result) }
+
+  search = Search(museum.parts(), lost_parts(museum), goals)
+  proof search_speaks_for(museum, search)
   finds = search.smallest_under(known.size) else return known
-  ids = finds.map(part => part.id)
-  lost.map(tool => tool.id).filter(id => ids.has(id))
+  in_order = search.lost.filter(tool => finds.has(tool))
+  ids = in_order.map(tool => tool.id)
+  proof pigeonhole(in_order, tool => tool.id, finds.map(tool => tool.id))
+  proof chain.more_parts_run_more(search.parts_with(finds), museum.parts(found: ids))
+  ids
+}
+
+fn lost_parts(museum: Museum) -> List<Part> {
+  claim are_lost_parts(museum, result) and result.size == museum.lost_tools().size
+
+  museum.lost_tools().map(tool => tool.part() else panic("every tool is a part"))
+}
+
+spec fn are_lost_parts(museum: Museum, parts: [Part]) -> Bool {
+  parts.all_distinct(part => part.id) and every part: Part {
+    parts.has(part) == any tool in museum.lost_tools() { tool.part() == part }
+  }
 }
 
 // Leaves out each tool that the rest can do without. A different choice might need fewer.
@@ -120,19 +150,5 @@ pub fn Prospect.rescues(self) -> List<List<Id>> {
     :any_of(tools) => tools.map(id => [id])
     :all_of(tools, _) => [tools]
     :runs_today | :out_of_reach => []
-  }
-}
-
-proof fn fewer_finds_are_no_better(museum: Museum, finds: [Id], rest: [Id], id: Id, goals: [Id]) {
-  require every other in finds { other == id or rest.has(other) }
-  require not would_run(museum, rest, goals)
-  claim is_needed(museum, finds, id, goals)
-
-  prove every others: List<Id> {
-    if every other in others { finds.has(other) and other != id } {
-      not would_run(museum, others, goals)
-    }
-  } by {
-    chain.more_parts_run_more(museum.parts(found: others), museum.parts(found: rest))
   }
 }

@@ -2,6 +2,8 @@
 // only looked at when a code that it needs has just begun to run.
 import ./chain { Id, Part, can_run, is_in_order, is_way }
 
+part proofs/reach
+
 // `waiting` has the parts that need each code.
 pub type Toolkit { pub readonly parts: List<Part>, waiting: Map<Id, List<Part>> }
   claim every code: Id {
@@ -18,8 +20,24 @@ pub fn Toolkit.new(parts: [Part]) -> Toolkit {
   claim result.parts == parts
 
   var waiting = Map<Id, List<Part>>()
-  for part in parts {
-    for need in part.needs { waiting.get_or_insert(need, []).push(part) }
+  for at, part in parts {
+    invariant every code: Id {
+      every it: Part {
+        is_filed(waiting, code, it) == (parts[..at].has(it) and it.needs.has(code))
+      }
+    }
+
+    spec before = waiting
+    for done, need in part.needs {
+      invariant every code: Id {
+        every it: Part {
+          is_filed(waiting, code, it)
+            == (is_filed(before, code, it) or (it == part and part.needs[..done].has(code)))
+        }
+      }
+
+      waiting.get_or_insert(need, []).push(part)
+    }
   }
 
   Toolkit { parts, waiting }
@@ -49,8 +67,18 @@ pub fn Toolkit.spread(self, running: Set<Id>, gained: [Id]) -> Set<Id> {
   var more = copy running, fresh: List<Id> = gained
   more.extend(gained)
   while fresh.pop() is some(latest) {
+    // Any part that could be started is waiting for a fresh code.
+    invariant every it in @parts { not is_next(it, more) or waits_for_any(it, fresh) }
+    invariant @has_no_more_than_follows(more, running, gained)
+
     users = @waiting.get(latest) else continue
-    for part in users {
+    for at, part in users {
+      invariant every it in @parts {
+        not is_next(it, more) or waits_for_any(it, fresh) or users[at..].has(it)
+      }
+
+      invariant @has_no_more_than_follows(more, running, gained)
+
       if is_next(part, more) {
         more.add(part.gives)
         fresh.push(part.gives)
@@ -61,22 +89,38 @@ pub fn Toolkit.spread(self, running: Set<Id>, gained: [Id]) -> Set<Id> {
   more
 }
 
+spec fn waits_for_any(part: Part, codes: [Id]) -> Bool {
+  any need in part.needs { codes.has(need) }
+}
+
 pub spec fn Toolkit.has_no_more_than_follows(
   self,
   more: Set<Id>,
   running: Set<Id>,
   gained: [Id],
 ) -> Bool {
-  every end: Set<Id> {
-    if includes(end, running) and has_all(end, gained) and is_settled(end, @parts) {
-      includes(end, more)
+  every end: SpecSet<Id> {
+    if @could_end_at(end, running) and every code in gained { end.has(code) } {
+      every code in more { end.has(code) }
     }
   }
+}
+
+// Whether `end` has all that's running, and no part would add to it.
+pub spec fn Toolkit.could_end_at(self, end: SpecSet<Id>, running: Set<Id>) -> Bool {
+  is_closed(@parts, code => end.has(code)) and every code in running { end.has(code) }
 }
 
 pub fn Toolkit.running_codes(self) -> Set<Id> {
   claim every code: Id { result.has(code) == can_run(@parts, code) }
   claim is_settled(result, @parts)
 
-  @spread(Set(), @parts.filter(part => part.needs.is_empty()).map(part => part.gives))
+  running = @spread(Set(), @parts.filter(part => part.needs.is_empty()).map(part => part.gives))
+
+  // A settled set has all that can run. And what can run is settled, so this has nothing else.
+  proof closed_has_all_that_runs(@parts, code => running.has(code))
+  proof what_runs_is_closed(@parts)
+  prove @could_end_at(runnable(@parts), Set())
+
+  running
 }
