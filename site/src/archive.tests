@@ -180,3 +180,59 @@ test "a huge file is refused without hanging the page" {
   drop(tab, helpers.file_of(items))
   expect tab.has_text(role(:alert), "It isn't a collection")
 }
+
+const look_alikes: List<Item> = [
+  Item { id: 1, name: "Heron II", role: :machine },
+  Item { id: 2, name: "Heron  II", role: :machine, is_lost: true },
+  Item { id: 3, name: "Old Ash", role: :language },
+  Item { id: 4, name: "Old  Ash", role: :language },
+]
+
+test "a file with two machines that can't be told apart is refused" {
+  tab = open_tab("/")
+  drop(tab, helpers.file_of(look_alikes[..2]))
+  expect tab.texts(role(:alert))
+    == ["That file wasn't opened. Two items can't both go by “Heron II”."]
+  tab.click("Close")
+  expect tab.is_visible("4 of 12") and tab.is_disabled("Undo")
+}
+
+fn download_warnings(tab: BrowserTab) -> List<Text> {
+  tab.click("Your collection")
+  warnings = tab.texts(css(".archive .warning"))
+  tab.click("Close")
+  warnings
+}
+
+fn rename(tab: BrowserTab, id: Int, name: Str) {
+  tab.visit("/?item={id}")
+  tab.click("Edit")
+  tab.type("Name", name)
+  tab.click("Save")
+}
+
+test "look-alikes that a browser has saved still open, and are put right one at a time" {
+  warning = "As it stands, a download wouldn't open again. Two items can't both go by"
+  tab = open_tab("/?show=catalogue")
+  tab.store(:local, "museum", helpers.file_of(look_alikes))
+  tab.reload()
+  expect tab.texts(css(".catalogue .item-link")) == ["Heron II", "Heron II", "Old Ash", "Old Ash"]
+  expect download_warnings(tab) == ["{warning} “Heron II”."]
+
+  tab.click("Add")
+  tab.click("Language")
+  tab.type("Name", "Birch")
+  tab.click("Save")
+  rename(tab, 2, "Heron III")
+  expect download_warnings(tab) == ["{warning} “Old Ash”."]
+  rename(tab, 4, "New Ash")
+  expect download_warnings(tab).is_empty()
+
+  tab.click("Your collection")
+  tab.click("Download")
+  friend = open_tab("/", browser: "friend")
+  drop(friend, tab.downloads()[0].body)
+  friend.click("Catalogue")
+  expect friend.texts(css(".catalogue .item-link"))
+    == ["Birch", "Heron II", "Heron III", "New Ash", "Old Ash"]
+}

@@ -212,3 +212,19 @@ test "of two machines whose names look alike, an exhibit keeps its own" (one: Sp
   for entry in before.items { _ = of(before, entry).save(edit museum) }
   expect museum == before
 }
+
+test "a name that can't be told from a listed one, or can't be seen, is refused" {
+  for name in ["Heron  II", "Heron\u{a0}II", "Heron II  code"] {
+    expect refusal_of(filled(:exhibit, name, ["Quill"])) == "Two items can't both go by “{name}”."
+  }
+
+  expect refusal_of(filled(:exhibit, "\u{200b}", ["Quill"])) == "Every item needs a name."
+  for name in ["HeronII", "Lóom"] {
+    expect refusal_of(filled(:exhibit, name, ["Quill"])) == "saved"
+  }
+}
+
+test "a language or machine that can't be seen isn't added along with an entry" {
+  expect refusal_of(filled(:exhibit, "Sums", ["\u{200b}"])) == "Fill in “Written in”."
+  expect refusal_of(filled(:exhibit, "Sums", ["\u{200b} code"])) == "Every item needs a name."
+}
