@@ -27,7 +27,9 @@ pub fn find(museum: Museum, name: Str) -> Item? {
   museum.items.first_where(it => looks_like(it, shown))
 }
 
-fn looks_like(entry: Item, shown: Str) -> Bool { keys(entry).any(it => as_shown(it) == shown) }
+fn looks(entry: Item) -> List<Text> { keys(entry).map(it => as_shown(it)) }
+
+fn looks_like(entry: Item, shown: Str) -> Bool { looks(entry).has(shown) }
 
 // A page shows any run of spaces as one, and some characters not at all.
 fn as_shown(name: Str) -> Text {
@@ -39,16 +41,23 @@ fn as_shown(name: Str) -> Text {
   unicode.name_key(unicode.words(visible).join(" "))
 }
 
+// Unicode doesn't call these ignorable, but nothing is drawn for them: the blank of Braille, and
+// the marks for an annotation or an embedded object.
+pub fn is_blank(name: Str) -> Bool {
+  as_shown(name).chars.all(letter => letter is ' ' | '\u{2800}' | '\u{fff9}'..='\u{fffc}')
+}
+
 pub spec fn are_sound(items: [Item]) -> Bool {
   every at, entry in items {
-    not unicode.trim(entry.name).is_empty()
+    not is_blank(entry.name)
       and entry.name.char_count() <= 40
-      and every earlier in 0..at { not share_a_key(items[earlier], entry) }
+      and every earlier in 0..at { not look_alike(items[earlier], entry) }
   }
 }
 
-spec fn share_a_key(one: Item, other: Item) -> Bool {
-  any it in keys(other) { keys(one).has(it) }
+// Whether the finder could take one name for either of them.
+spec fn look_alike(one: Item, other: Item) -> Bool {
+  any shown in looks(other) { looks_like(one, shown) }
 }
 
 // Says what's wrong with the first bad name, if there is one.
