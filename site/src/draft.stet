@@ -43,15 +43,17 @@ pub fn of(museum: Museum, entry: Item) -> EntryDraft {
   }
 }
 
-fn codes_of(museum: Museum, entry: Item) -> Map<Field, Text> {
-  ids: List<(Field, Id)> = match entry.role {
+fn code_ids(entry: Item) -> List<(Field, Id)> {
+  match entry.role {
     :exhibit(exhibit) => [(:written_in, exhibit.written_in)]
     :translator(tool) => [(:from, tool.from), (:to, tool.to), (:written_in, tool.written_in)]
     :emulator(tool) => [(:imitates, tool.imitates), (:written_in, tool.written_in)]
     :language | :machine => []
   }
+}
 
-  Map.of(ids, ((field, id)) => (field, field.spelling(museum, id)))
+fn codes_of(museum: Museum, entry: Item) -> Map<Field, Text> {
+  Map.of(code_ids(entry), ((field, id)) => (field, field.spelling(museum, id)))
 }
 
 fn Field.spelling(self, museum: Museum, id: Id) -> Text {
@@ -60,6 +62,12 @@ fn Field.spelling(self, museum: Museum, id: Id) -> Text {
 
 fn Field.accepts(self, entry: Item) -> Bool {
   if self == :imitates { entry.role is :machine } else { entry.kind().is_code() }
+}
+
+// Whether the text is just what this field opens with for that code.
+fn Field.spells(self, code: Item, text: Str) -> Bool {
+  suffix = if code.role is :machine and self != :imitates { " code" } else { "" }
+  @accepts(code) and text.strip_suffix(suffix) == code.name
 }
 
 pub fn Field.choices(self, museum: Museum) -> List<Text> {
@@ -105,7 +113,9 @@ spec fn EntryDraft.names(self, field: Field, id: Id, items: [Item]) -> Bool {
   any code in items {
     code.id == id
       and code.kind().is_code()
-      and (naming.answers_to(code, typed) or code == new_code(id, field, typed))
+      and (field.spells(code, @typed(field))
+        or naming.answers_to(code, typed)
+        or code == new_code(id, field, typed))
   }
 }
 
@@ -139,12 +149,19 @@ pub fn EntryDraft.save(self, edit museum: Museum) -> Id {
       and @describes(saved.role, museum.items)
   }
 
-  // It meets the rules that a file has to.
+  // It meets the rules that a file has to, and so do the codes that come with it.
   claim if succeeds {
-    naming.are_sound(museum.items)
-      and museum.get(result) is some(saved)
-      and intake.makes_sense(saved)
+    museum.get(result) is some(saved) and intake.makes_sense(saved)
   }
+
+  claim if succeeds {
+    every it in museum.items {
+      if it.id == result or not (old museum).items.has(it) { naming.is_sound(it, museum.items) }
+    }
+  }
+
+  // No name that was sound is spoiled.
+  claim if naming.are_sound((old museum).items) { naming.are_sound(museum.items) }
 
   // It replaces just the item that the form opened on, and a new entry replaces nothing.
   claim if succeeds { (old museum).get(result) == @original }
@@ -166,8 +183,16 @@ pub fn EntryDraft.save(self, edit museum: Museum) -> Id {
   entry = intake.tidied(Item { id, name: @name, role, is_lost: @is_lost, note: @note })
   intake.check_entry(entry)
   put(edit next, entry)
-  if naming.problem(next) is some(message) { fail Problem { message } }
 
+  // A browser's save may have several bad names, which have to be put right one at a time.
+  others = museum.items.map(other => other.id).filter(other => other != id)
+  if naming.problem(next, excused: others) is some(message) { fail Problem { message } }
+
+  prove every it in next.items {
+    if others.has(it.id) { it.id != id and museum.items.has(it) }
+  }
+
+  proof naming.sound_newcomers_spoil_no_name(museum.items, next.items)
   museum = next
   id
 }
@@ -213,8 +238,10 @@ fn EntryDraft.code(self, field: Field, edit museum: Museum) -> Id {
       or every other in (old museum).items { not naming.answers_to(other, entry.name) }
   }
 
+  if @kept_code(field, museum) is some(kept) { return kept.id }
+
   name = unicode.trim(@typed(field))
-  if name.is_empty() { fail Problem { message: "Fill in “{field.label}”." } }
+  if naming.is_blank(name) { fail Problem { message: "Fill in “{field.label}”." } }
 
   if naming.find(museum, name) is some(entry) {
     if field.accepts(entry) { return entry.id }
@@ -232,6 +259,13 @@ fn EntryDraft.code(self, field: Field, edit museum: Museum) -> Id {
 
   put(edit museum, newcomer)
   newcomer.id
+}
+
+// A field that's left alone keeps its code, even if that was saved with a blank or shared name.
+fn EntryDraft.kept_code(self, field: Field, museum: Museum) -> Item? {
+  (_, id) = try code_ids(try @original).first_where(it => it.0 == field)
+  code = try museum.get(id)
+  if field.spells(code, @typed(field)) { code } else { none }
 }
 
 // A new machine is taken to be gone, so that a slip of the keys can't make anything run.

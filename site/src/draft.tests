@@ -209,7 +209,13 @@ test "of two machines whose names look alike, an exhibit keeps its own" (one: Sp
   }
 
   before = copy museum
-  for entry in before.items { _ = of(before, entry).save(edit museum) }
+  for entry in before.of_kind(:exhibit) { _ = of(before, entry).save(edit museum) }
+  for entry in before.of_kind(:machine) {
+    expect of(before, entry).save(edit museum) fails Problem {
+      message: "Two items can't both go by “Heron{other.text}II”.",
+    }
+  }
+
   expect museum == before
 }
 
@@ -227,4 +233,9 @@ test "a name that can't be told from a listed one, or can't be seen, is refused"
 test "a language or machine that can't be seen isn't added along with an entry" {
   expect refusal_of(filled(:exhibit, "Sums", ["\u{200b}"])) == "Fill in “Written in”."
   expect refusal_of(filled(:exhibit, "Sums", ["\u{200b} code"])) == "Every item needs a name."
+}
+
+test "a name is blank if nothing is drawn for it" {
+  name = each("\u{2800}", "\u{fffc}", "\u{3164}", "\u{ad} \u{2800} \u{fff9}")
+  expect refusal_of(filled(:language, name, [])) == "Every item needs a name."
 }

@@ -71,6 +71,7 @@ fn admitted(opened: Museum) -> Museum {
 
   prove museum.items == tidy
   if naming.problem(museum) is some(message) { fail Problem { message } }
+  prove naming.are_sound(museum.items)
   for entry in museum.items {
     check_entry(entry) catch problem {
       fail Problem { message: "“{entry.name}” can't be listed. {problem.message}" }

@@ -1,5 +1,6 @@
 // The curator refers to items by name, so no name may be blank or stand for two of them.
 import unicode
+import ./chain { Id }
 import ./item { Item }
 import ./museum { Museum }
 
@@ -47,12 +48,16 @@ pub fn is_blank(name: Str) -> Bool {
   as_shown(name).chars.all(letter => letter is ' ' | '\u{2800}' | '\u{fff9}'..='\u{fffc}')
 }
 
+spec fn is_legible(name: Str) -> Bool { not is_blank(name) and name.char_count() <= 40 }
+
+pub spec fn is_sound(entry: Item, items: [Item]) -> Bool {
+  opaque
+  is_legible(entry.name)
+    and every other in items { other.id == entry.id or not look_alike(other, entry) }
+}
+
 pub spec fn are_sound(items: [Item]) -> Bool {
-  every at, entry in items {
-    not is_blank(entry.name)
-      and entry.name.char_count() <= 40
-      and every earlier in 0..at { not look_alike(items[earlier], entry) }
-  }
+  every entry in items { is_sound(entry, items) }
 }
 
 // Whether the finder could take one name for either of them.
@@ -60,24 +65,46 @@ spec fn look_alike(one: Item, other: Item) -> Bool {
   any shown in looks(other) { looks_like(one, shown) }
 }
 
-// Says what's wrong with the first bad name, if there is one.
-pub fn problem(museum: Museum) -> Text? {
-  claim (result is none) == are_sound(museum.items)
+// Says what's wrong with the first bad name, if there is one. The items in `excused` may have any
+// names, but no other may look like one of theirs.
+pub fn problem(museum: Museum, excused: [Id] = []) -> Text? {
+  claim (result is none)
+    == every entry in museum.items { excused.has(entry.id) or is_sound(entry, museum.items) }
 
-  var taken = Set<Text>()
+  all_looks = museum.items.map(entry => looks(entry))
+  judged = museum.items.map(entry => not excused.has(entry.id))
   for at, entry in museum.items {
-    // The names so far are sound, and `taken` has just their keys.
-    invariant are_sound(museum.items[..at])
-    invariant every it: Text {
-      taken.has(it) == any earlier in 0..at { keys(museum.items[earlier]).has(it) }
+    // No judged name so far is at fault, by itself or beside an earlier one.
+    invariant every done in 0..at {
+      (not judged[done] or is_legible(museum.items[done].name)) and every earlier in 0..done {
+        not (judged[done] or judged[earlier]) or not overlap(all_looks[earlier], all_looks[done])
+      }
     }
 
-    if unicode.trim(entry.name).is_empty() { return "Every item needs a name." }
-    if entry.name.char_count() > longest { return "A name can have up to {longest} characters." }
-    if keys(entry).any(it => taken.has(it)) { return "Two items can't both go by “{entry.name}”." }
+    if judged[at] and is_blank(entry.name) { return "Every item needs a name." }
+    if judged[at] and entry.name.char_count() > longest {
+      return "A name can have up to {longest} characters."
+    }
 
-    for it in keys(entry) { taken.add(it) }
+    for earlier in 0..at {
+      if (judged[at] or judged[earlier]) and overlap(all_looks[earlier], all_looks[at]) {
+        prove look_alike(entry, museum.items[earlier]) and museum.items[earlier].id != entry.id
+        prove not is_sound(museum.items[earlier], museum.items)
+        return "Two items can't both go by “{entry.name}”."
+      }
+    }
   }
 
   none
+}
+
+fn overlap(one: [Text], other: [Text]) -> Bool { other.any(it => one.has(it)) }
+
+pub proof fn sound_newcomers_spoil_no_name(before: [Item], after: [Item]) {
+  require every entry in after { before.has(entry) or is_sound(entry, after) }
+  claim if are_sound(before) { are_sound(after) }
+
+  prove every one in after {
+    every other in after { look_alike(one, other) == look_alike(other, one) }
+  }
 }
