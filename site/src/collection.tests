@@ -1,5 +1,6 @@
-import test_tabs { BrowserTab, css, open_tab }
-import ./helpers { address_of }
+import json
+import test_tabs { BrowserTab, css, open_tab, role }
+import ./helpers { address_of, with_roads }
 
 with test_tabs
 
@@ -83,4 +84,54 @@ test "a change that the browser couldn't keep isn't lost to a reload without a q
   } else {
     expect tab.browser_messages().is_empty() and tally(tab) == "7 of 12"
   }
+}
+
+// The text that the page hands back, if it offers one.
+fn offered(tab: BrowserTab) -> Text? {
+  if not tab.is_visible("Download the unreadable copy") { return none }
+
+  count = tab.downloads().size
+  tab.click("Download the unreadable copy")
+  tab.downloads()[count].text()
+}
+
+fn says_sample(tab: BrowserTab) -> Bool { tab.screen().contains("so this is the sample.") }
+
+fn truncated_save() -> Text {
+  whole = json.encode(with_roads([2, 10]))
+  whole.first_bytes(whole.size - 1)
+}
+
+fn open_with_save(text: Str) -> BrowserTab {
+  tab = open_tab(address_of("Clockwork Ghost"))
+  tab.store(:local, "museum", text)
+  tab.reload()
+  tab
+}
+
+test "an unreadable save is offered through changes and reloads, until it's discarded" {
+  tab = open_with_save(truncated_save())
+  expect tally(tab) == "4 of 12" and says_sample(tab) and offered(tab) == truncated_save()
+  tab.click("Mark as found")
+  expect not says_sample(tab) and offered(tab) == truncated_save()
+  tab.reload()
+  expect tab.count(css(".lit")) == 8 and not says_sample(tab) and offered(tab) == truncated_save()
+
+  tab.click("Discard it")
+  tab.click("Cancel")
+  expect offered(tab) == truncated_save()
+  tab.click("Discard it")
+  tab.click("Discard")
+  expect offered(tab) is none
+  tab.reload()
+  expect offered(tab) is none and tab.count(css(".lit")) == 8
+}
+
+test "an unreadable save that's discarded at once leaves the sample" {
+  tab = open_with_save(truncated_save())
+  tab.click("Discard it")
+  tab.click("Discard")
+  expect tab.count(css(".lit")) == 4 and not tab.is_visible(role(:alert))
+  tab.reload()
+  expect tab.count(css(".lit")) == 4 and not tab.is_visible(role(:alert))
 }
