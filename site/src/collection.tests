@@ -135,3 +135,53 @@ test "an unreadable save that's discarded at once leaves the sample" {
   tab.reload()
   expect tab.count(css(".lit")) == 4 and not tab.is_visible(role(:alert))
 }
+
+table Damage | text: Str {
+  truncated  | `{"items":[{"id":1,"name":"Lóom 🧶"`
+  odd_ends   | "\u{feff} rubbish\r\n"
+  emptied    | ""
+}
+
+// The pages hear of a `damage` as it happens, and of `damage_while_closed` as they open.
+type Event = damage(Damage) | damage_while_closed(Damage) | mark | undo | reload | decline | discard
+
+type Events = List<(Bool, Event)> where it.size <= 10
+
+test "whatever happens in two tabs, both offer the latest unreadable save" (
+  first: Damage,
+  events: Events,
+) {
+  set_time_limit(120s)
+
+  tabs = [open_with_save(first.text), open_tab(address_of("Clockwork Ghost"))]
+  var latest: Text? = first.text
+  for (is_second, event) in events {
+    tab = tabs[if is_second { 1 } else { 0 }]
+    shown = tally(tab)
+    match event {
+      :damage(damage) | :damage_while_closed(damage) => {
+        tab.store(:local, "museum", damage.text)
+        latest = damage.text
+        if event is :damage_while_closed(_) {
+          for it in tabs { it.reload() }
+        }
+      }
+      :mark => {
+        tab.click(if shown == "4 of 12" { "Mark as found" } else { "Mark as lost" })
+        expect not tabs.any(it => says_sample(it))
+      }
+      :undo => if tab.is_enabled("Undo") { tab.click("Undo") }
+      :reload => tab.reload()
+      :decline | :discard => if latest is not none {
+        tab.click("Discard it")
+        tab.click(if event is :discard { "Discard" } else { "Cancel" })
+        if event is :discard { latest = none }
+        expect tally(tab) == shown
+      }
+    }
+
+    for it in tabs {
+      expect offered(it) == latest and (tally(it) == "4 of 12" or not says_sample(it))
+    }
+  }
+}
