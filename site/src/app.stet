@@ -9,19 +9,20 @@ import ./collection
 import ./editor { Editor }
 import ./gallery { Gallery }
 import ./masthead { Masthead }
+import ./salvage { Salvage }
+import ./unreadable
 import ./wanted { MostWanted }
 
 const config = site.Config { base: "./" }
+
+// An unreadable save is only discarded once the curator has agreed.
+claim before unreadable.erase() { dialog.confirm returned true }
 
 view Page() {
   <div class="page">
     <Masthead/>
     <Gallery/>
-    if collection.is_unreadable {
-      <p class="alert warning" role="alert">
-        "The collection that was saved in this browser couldn't be read, so this is the sample."
-      </p>
-    }
+    if collection.has_unreadable { <Salvage/> }
     <main class="explorer">
       if address.shows_catalogue {
         <Catalogue/>

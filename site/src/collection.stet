@@ -10,6 +10,7 @@ import ./museum { Museum }
 import ./news
 import ./ranking
 import ./sample
+import ./unreadable
 
 var history = undo.History<Museum>.new(max_steps: 100)
 
@@ -21,9 +22,17 @@ pub live today = chain.assemble(@current.parts())
 pub live most_wanted = ranking.most_wanted(@current)
 pub live exhibits = @current.of_kind(:exhibit)
 pub live running = @exhibits.count(exhibit => ranking.is_running_exhibit(exhibit, @today))
-pub live is_unreadable = @saved.is_unreadable
 pub live can_undo = @history.can_undo()
 pub live can_redo = @history.can_redo()
+
+var has_copy = unreadable.has_copy()
+live other_tabs = storage.watch(unreadable.first_copy, on.outside_change: look_for_copy())
+
+pub live has_unreadable = @saved.is_unreadable or @has_copy
+
+// Whether the sample is on show in place of an unreadable save. If a save becomes unreadable while
+// the page is open, it goes on showing what it had.
+pub live is_stand_in = @saved.is_unreadable and @saved.found is none
 
 // Once a save has failed, this page has the only copy.
 live leaving = router.hold_before_leaving(@saved.has_failed, "Leave without saving your changes?")
@@ -37,7 +46,9 @@ task allow_moves_within_page {
 
 // Makes a change as one step for Undo, and says what it did to the exhibits.
 fn change<R: Owned, E>(make_change: pure fn(edit Museum) -> R fails E) -> R fails E {
+  unreadable.make_way()
   (before, answer) = @saved.change(it => (copy it, make_change(edit it)))
+  look_for_copy()
   if before != @current { @history.record(before) }
   if news.of(before, @current) is some(text) { toasts.show(text) }
 
@@ -55,15 +66,30 @@ pub fn remove(entry: Item) {
 
 pub fn replace(next: Museum) {
   if next != @current { @history.record(@current) }
-  @saved.set(next)
+  keep(next)
 }
 
 pub fn step_back() {
   var version = copy @current
-  if @history.undo(edit version) { @saved.set(version) }
+  if @history.undo(edit version) { keep(version) }
 }
 
 pub fn step_forward() {
   var version = copy @current
-  if @history.redo(edit version) { @saved.set(version) }
+  if @history.redo(edit version) { keep(version) }
 }
+
+pub fn discard_unreadable() {
+  // What's on show hasn't been saved, if the unreadable text is in its place.
+  unsaved = if @saved.is_unreadable { copy @saved.found } else { none }
+  unreadable.erase()
+  if unsaved is some(version) { keep(version) } else { look_for_copy() }
+}
+
+fn keep(version: Museum) {
+  unreadable.make_way()
+  @saved.set(version)
+  look_for_copy()
+}
+
+fn look_for_copy() { @has_copy = unreadable.has_copy() }

@@ -1,5 +1,6 @@
 import json
-import test_tabs { BrowserTab, css, open_tab, role }
+import random
+import test_tabs { BrowserTab, css, open_tab, role, wait }
 import ./helpers { address_of, with_roads }
 
 with test_tabs
@@ -90,6 +91,8 @@ test "a change that the browser couldn't keep isn't lost to a reload without a q
 fn offered(tab: BrowserTab) -> Text? {
   if not tab.is_visible("Download the unreadable copy") { return none }
 
+  // The browser drops a page's eleventh download in a burst.
+  wait(1s)
   count = tab.downloads().size
   tab.click("Download the unreadable copy")
   tab.downloads()[count].text()
@@ -136,33 +139,28 @@ test "an unreadable save that's discarded at once leaves the sample" {
   expect tab.count(css(".lit")) == 4 and not tab.is_visible(role(:alert))
 }
 
-table Damage | text: Str {
-  truncated  | `{"items":[{"id":1,"name":"Lóom 🧶"`
-  odd_ends   | "\u{feff} rubbish\r\n"
-  emptied    | ""
-}
+const damaged_saves: List<Text> = [`{"items":[{"id":1,"name":"Lóom 🧶"`, "\u{feff} rubbish\r\n", ""]
 
 // The pages hear of a `damage` as it happens, and of `damage_while_closed` as they open.
-type Event = damage(Damage) | damage_while_closed(Damage) | mark | undo | reload | decline | discard
+type Event = damage | damage_while_closed | mark | undo | reload | decline | discard
 
-type Events = List<(Bool, Event)> where it.size <= 10
-
-test "whatever happens in two tabs, both offer the latest unreadable save" (
-  first: Damage,
-  events: Events,
-) {
+// Opening a tab is slow, so this takes a few long walks.
+test "whatever happens in two tabs, both offer the latest unreadable save" {
   set_time_limit(120s)
 
-  tabs = [open_with_save(first.text), open_tab(address_of("Clockwork Ghost"))]
-  var latest: Text? = first.text
-  for (is_second, event) in events {
-    tab = tabs[if is_second { 1 } else { 0 }]
+  var rng = random.new(u32(each(0..6))), latest: Text? = "rubbish"
+  tabs = [open_with_save("rubbish"), open_tab(address_of("Clockwork Ghost"))]
+  var events = Event.all.flat_map(event => List.filled(if event is :mark { 9 } else { 3 }, event))
+  rng.shuffle(edit events)
+  for event in events {
+    tab = tabs[rng.below(2)]
     shown = tally(tab)
     match event {
-      :damage(damage) | :damage_while_closed(damage) => {
-        tab.store(:local, "museum", damage.text)
-        latest = damage.text
-        if event is :damage_while_closed(_) {
+      :damage | :damage_while_closed => {
+        text = damaged_saves[rng.below(damaged_saves.size)]
+        tab.store(:local, "museum", text)
+        latest = text
+        if event is :damage_while_closed {
           for it in tabs { it.reload() }
         }
       }
@@ -184,4 +182,68 @@ test "whatever happens in two tabs, both offer the latest unreadable save" (
       expect offered(it) == latest and (tally(it) == "4 of 12" or not says_sample(it))
     }
   }
+}
+
+test "with storage full, an unreadable save is kept, and discarding it keeps an unsaved change" {
+  tab = open_with_save("rubbish")
+  tab.set_storage_full(true)
+  tab.click("Mark as found")
+  expect offered(tab) == "rubbish" and not says_sample(tab)
+
+  is_still_full = each(true, false)
+  tab.set_storage_full(is_still_full)
+  tab.click("Discard it")
+  tab.click("Discard")
+  expect offered(tab) is none and tally(tab) == "8 of 12" and tab.is_enabled("Undo")
+  tab.reload()
+  if is_still_full {
+    expect tab.browser_messages() == ["Leave site?"]
+  } else {
+    expect tally(tab) == "8 of 12"
+  }
+}
+
+test "of the copies that an earlier page left, the last is offered, and all are discarded" {
+  tab = open_tab("/")
+  tab.store(:local, "museum.unread", "copy 1")
+  for number in 2..=10 { tab.store(:local, "museum.unread.{number}", "copy {number}") }
+
+  expect offered(tab) == "copy 10"
+  tab.click("Discard it")
+  tab.click("Discard")
+  expect offered(tab) is none
+}
+
+test "a question left open discards neither another tab's work nor a newer unreadable save" {
+  (first, second) = (open_with_save("rubbish"), open_tab(address_of("Clockwork Ghost")))
+  first.click("Discard it")
+  second.click("Mark as found")
+  newer: Text? = each(none, "more rubbish")
+  if newer is some(text) { second.store(:local, "museum", text) }
+  first.click("Discard")
+  expect offered(first) == newer and tally(first) == "8 of 12" and tally(second) == "8 of 12"
+}
+
+test "an unreadable save that's the same as an older one is still the latest" {
+  tab = open_tab(address_of("Clockwork Ghost"))
+  for text in ["rubbish", "more rubbish", "rubbish"] {
+    tab.store(:local, "museum", text)
+    tab.reload()
+    tab.click("Mark as found")
+    expect offered(tab) == text
+  }
+}
+
+test "an unreadable save that's too large to copy is still handed back" {
+  set_time_limit(120s)
+
+  large = "x".repeat(3_000_000)
+  tab = open_with_save(large)
+
+  // Measuring moves the test to a real browser, which keeps about five million letters.
+  expect not tab.overflows_horizontally(css("html"))
+  tab.click("Mark as found")
+  expect tab.screen().contains("Your changes couldn't be saved")
+  tab.reload()
+  expect offered(tab) == large
 }
