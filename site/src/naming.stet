@@ -103,8 +103,4 @@ fn overlap(one: [Text], other: [Text]) -> Bool { other.any(it => one.has(it)) }
 pub proof fn sound_newcomers_spoil_no_name(before: [Item], after: [Item]) {
   require every entry in after { before.has(entry) or is_sound(entry, after) }
   claim if are_sound(before) { are_sound(after) }
-
-  prove every one in after {
-    every other in after { look_alike(one, other) == look_alike(other, one) }
-  }
 }

@@ -20,13 +20,7 @@ pub fn Toolkit.new(parts: [Part]) -> Toolkit {
   claim result.parts == parts
 
   var waiting = Map<Id, List<Part>>()
-  for at, part in parts {
-    invariant every code: Id {
-      every it: Part {
-        is_filed(waiting, code, it) == (parts[..at].has(it) and it.needs.has(code))
-      }
-    }
-
+  for part in parts {
     spec before = waiting
     for done, need in part.needs {
       invariant every code: Id {

@@ -23,7 +23,6 @@ proof fn one_try_covers_its_code(
     }
   } by {
     rest = finds.filter(tool => tool.gives != code)
-    prove search.is_choice(rest, most - 1)
     prove not search.leads_to_goals(more, rest)
   }
 }

@@ -54,7 +54,5 @@ proof fn lengthen_way(parts: [Part], steps: [Part], rest: [Part]) {
     lengthen_way(parts, steps + [rest[at]], rest.without(at))
   } else {
     closed_has_all_that_runs(parts, code => given.has(code))
-    prove every code in given { is_way(steps, parts, code) }
-    prove every code in given { can_run(parts, code) }
   }
 }
