@@ -10,21 +10,23 @@ collection. It's written in Stet, whose pages are experimental, and has only bee
     stet prove
     stet release        # writes the site to site/dist
 
-## Questions for the owner
+## Finds, names and saves
 
-1. **Should a set of finds be the smallest there is?** When no single find is enough, the page names
-   one set with no spare tool, and which one depends on the catalogue's order. It can name ten tools
-   where two others would do. Scores aren't affected. Finding the smallest takes a search that can
-   grow exponentially, so it would need a cut-off.
-2. **Should names that only look alike be refused?** The *Name* field and a file accept “Heron II”
-   again with a doubled space, or a name made only of invisible characters. Refusing those would keep
-   any earlier download that has one from opening.
-3. **Should the collection outlast a crash of the browser?** A browser that's killed can lose its last
-   minute of saves. Stet's `:unsent` area would keep them, but every saved collection would have to
-   be moved there, and an earlier version of the page wouldn't find it.
-4. **Should the page hand back a saved collection that it can't read?** It shows a warning and the
-   sample. The next change ends the warning and moves the old text to the key `museum.unread`, which
-   only the browser's developer tools can reach. The warning could offer it as a download.
+1. **When no single find is enough, the page names a smallest set that is.** It searches every pair,
+   and then larger sets until it has made 10,000 tries, each of which adds one find to a set. With 12
+   lost tools or fewer there's no limit. If it's cut short, it names a set with no spare tool, and
+   adds “A smaller set may exist.” The limit is a count, so every computer gives the same words.
+2. **The form and a file refuse a name that looks like another, or can't be seen.** Names are compared
+   as the finder does: without case, extra or unusual spaces, or the characters that Unicode calls
+   default-ignorable. A machine also goes by “… code”. “HeronII” isn't “Heron II”, and accents count.
+   What a browser has already saved still opens, with a warning above *Download* while it has such
+   names. Rename or remove them one at a time. Until then the form won't save those items, though it
+   saves any other, even one that's written in such a language.
+3. **A save that can't be read is handed back.** *Download the unreadable copy* gives its text exactly,
+   through changes and reloads, until you press *Discard it* and confirm. That leaves the collection
+   on show as it is. If a save becomes unreadable twice, only the latest is kept. If the browser has
+   no room to copy it aside, changes can't be saved until it's discarded.
+4. **A browser that's killed can lose its last minute of changes.** A download is the backup.
 
 ## Using it
 
@@ -59,8 +61,10 @@ states apart from its code.
    some chain could run with that one tool added. Marking the tool as found makes just those run,
    and stops none. Every lost tool is ranked once, highest first. (ranking.stet and museum.stet)
 4. **The advice is right.** If single finds would make an item run, just those are named. Finds that
-   are said to be needed together are lost tools, are enough, and include none that's spare. An item
-   is only called beyond help if finding every lost tool wouldn't run it. (prospect.stet)
+   are said to be needed together are lost tools, are enough, and include none that's spare. No
+   smaller set would do, unless the search was cut short, and it never is where two finds would do or
+   at most 12 tools are lost. An item is only called beyond help if finding every lost tool wouldn't
+   run it. (prospect.stet, fewest.stet and reach.stet)
 5. **What an item would bring back, or keeps alive, is exact,** for every kind of item. Its lists have
    just the exhibits, codes and surviving tools that the imagined change would start or stop, apart
    from the thing that's changed. No badge says that an item runs when it can't, or the other way
@@ -73,8 +77,9 @@ states apart from its code.
    the item that it opened on, and adds nothing else but languages and machines that are gone.
    Marking an item as lost or found changes just that mark. *Remove* takes only the item that the form
    opened on, and only if that hasn't changed since. (museum.stet and draft.stet)
-8. **The form and a file are held to the same rules.** Neither lets in a name that's blank, too long
-   or taken, a translator from a code into itself, or an exhibit or language that's marked as lost.
+8. **The form and a file are held to the same rules.** Neither brings in a name that's blank, too
+   long or like another item's, a translator from a code into itself, or an exhibit or language that's
+   marked as lost. That goes for the languages and machines that a form adds too.
    A collection that's been read from a file is refused for nothing else. All its items are kept, and
    lose only those marks and the spaces around a name or a note. (intake.stet, naming.stet and
    draft.stet)
@@ -88,7 +93,11 @@ panics. So these are only tested:
 - That the form accepts every sensible entry, and what it calls a language or machine that it adds.
 - That the form opens with an item's own details, so that saving it untouched changes nothing, and
   that it's refused if another tab has renamed one of the item's languages or machines.
-- Which spellings count as the same name. The claims share that with the code.
+- Which spellings count as the same name, or as blank. The claims share that with the code.
+- That a field which is left alone keeps its code, even among names that look alike.
+- That a search which was cut short says so.
+- That the latest unreadable save is kept and handed back unchanged. It's proved only that *Discard
+  it* erases nothing without a yes. (app.stet)
 - That tools which tie are ranked in the catalogue's order, and which sets of finds get a tab.
 - All that's drawn and worded, and Undo, saving, downloads, reading JSON and two tabs at once.
 
