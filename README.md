@@ -19,6 +19,7 @@ collection. It's written in Stet, whose pages are experimental, and has only bee
 2. **The form and a file refuse a name that looks like another, or can't be seen.** Names are compared
    as the finder does: without case, extra or unusual spaces, or the characters that Unicode calls
    default-ignorable. A machine also goes by “… code”. “HeronII” isn't “Heron II”, and accents count.
+   Some characters that aren't drawn, such as U+FFFC, still make names differ.
    What a browser has already saved still opens, with a warning above *Download* while it has such
    names. Rename or remove them one at a time. Until then the form won't save those items, though it
    saves any other, even one that's written in such a language.
@@ -27,6 +28,24 @@ collection. It's written in Stet, whose pages are experimental, and has only bee
    on show as it is. If a save becomes unreadable twice, only the latest is kept. If the browser has
    no room to copy it aside, changes can't be saved until it's discarded.
 4. **A browser that's killed can lose its last minute of changes.** A download is the backup.
+
+## The search plan
+
+1. **A plan is a set of lost tools, within an allowance of 1 to 6 finds, that together revive the most
+   dark exhibits.** Of such sets it has the fewest tools, and every computer chooses the same one. It
+   has no tool that you've given up on. The address keeps the allowance, and a missing or bad one is 2.
+2. **Each row names just the exhibits that its tool adds to the rows above.** The next row is, of the
+   plan's tools that could be used by then, the one that adds most. Ties go by the catalogue's order,
+   as they do in Most wanted. The other dark exhibits are *Out of reach* if finding every tool that you
+   haven't given up on wouldn't run them.
+3. **The search for three or more finds is cut short at 10,000 tries for each allowance,** where a try
+   adds one find to a set. There's no limit with an allowance of 1 or 2, or with 12 lost tools or
+   fewer. A plan that was cut short adds “A better plan may exist.” Its counts are still exact, and it
+   has no spare tool. It never revives fewer than a smaller allowance's plan, or than spending the
+   allowance from the top of Most wanted, skipping what's given up.
+4. **Giving up on a tool changes no score, rank or verdict.** The mark can be undone, and survives
+   reloads, downloads and edits. It goes when the item stops being a lost tool, and a file's mark on
+   any other item is dropped. Earlier saves and downloads open with nothing given up.
 
 ## Using it
 
