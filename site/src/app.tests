@@ -1,4 +1,6 @@
+import json
 import test_tabs { css, open_tab }
+import ./helpers { address_of, museum_of }
 
 with test_tabs
 
@@ -19,6 +21,21 @@ test "the lost tools are ranked, each with the exhibits that make up its score" 
   expect tab.attribute(css(".wanted li:nth-child(4) .revives > span"), "aria-label") == "Evensong"
   expect tab.is_visible("Turns Loom into Slate, written in Fable")
   expect tab.texts(css(".wanted li:has(.danger) strong")) == ["Ouroboros II"]
+}
+
+test "a tool is only said not to start itself while its own language doesn't run" {
+  tab = open_tab(address_of("First Egg"))
+  expect tab.texts(css(".wanted .danger")) == ["It couldn't start itself."]
+  tab.click("Mark as found")
+  expect tab.count(css(".wanted .danger")) == 0
+  expect tab.texts(css(".wanted li:nth-child(4) :is(.score, strong)")) == ["0", "Ouroboros II"]
+}
+
+test "that goes for an emulator too, and whether or not the code that a tool writes runs" {
+  tab = open_tab("/")
+  tools = museum_of([:translator(1, 4, 1, true), :emulator(2, 2, true), :emulator(1, 1, true)])
+  tab.store(:local, "museum", json.encode(tools))
+  expect tab.texts(css(".wanted li:has(.danger) strong")) == ["Item 29"]
 }
 
 test "any item can be centered by typing its name" {

@@ -19,6 +19,10 @@ pub view MostWanted() {
 }
 
 view Poster(row: Wanted) {
+  live waits_for_itself = row.tool.is_self_hosted()
+    and row.tool.written_in() is some(code)
+    and not collection.today.runs(code)
+
   <li class.scoreless={row.revives.is_empty()}>
     <a href={address.of(row.tool.id)} aria-current={if address.is_centered(row.tool.id) { "true" }}>
       <span class="score">"{row.revives.size}"</span>
@@ -30,7 +34,7 @@ view Poster(row: Wanted) {
             <ItemIcon entry={exhibit}/>
           </span>
         }
-        if row.tool.is_self_hosted() { <small class="danger">"It couldn't start itself."</small> }
+        if @waits_for_itself { <small class="danger">"It couldn't start itself."</small> }
       </span>
     </a>
   </li>
