@@ -178,7 +178,17 @@ test "a huge file is refused without hanging the page" {
   items = List.filled_by(200_000, id => Item { id, name: "{id}", role: :language })
   tab = open_tab("/")
   drop(tab, helpers.file_of(items))
-  expect tab.has_text(role(:alert), "It isn't a collection")
+  expect tab.has_text(role(:alert), "A collection can hold up to 500 items.")
+}
+
+test "a file with one item too many isn't called damaged" {
+  items = List.filled_by(501, id => Item { id, name: "{id}", role: :language })
+  tab = open_tab("/")
+  drop(tab, helpers.file_of(items))
+  expect tab.texts(role(:alert))
+    == ["That file wasn't opened. A collection can hold up to 500 items."]
+  tab.click("Close")
+  expect tab.count(css(".lit")) == 4
 }
 
 const look_alikes: List<Item> = [

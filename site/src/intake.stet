@@ -2,10 +2,10 @@
 //
 // They aren't claims of Museum, since then a collection that a browser has already saved with such
 // a fault couldn't be read at all.
-import json
+import json { Json }
 import unicode
 import ./item { Item }
-import ./museum { Museum }
+import ./museum { Museum, max_items }
 import ./naming
 
 pub data Problem { message: Text }
@@ -50,9 +50,20 @@ pub fn read_file(text: Str) -> Museum {
     none => fails
   }
 
-  opened = json.try_decode<Museum>(text)
-    else fail Problem { message: "It isn't a collection, or it has been damaged." }
+  opened = json.try_decode<Museum>(text) else fail Problem { message: why_unreadable(text) }
   admitted(opened)
+}
+
+// A file's items, without a museum's rules.
+data Listing { items: List<Item> }
+Listing is Json
+
+fn why_unreadable(text: Str) -> Text {
+  if json.try_decode<Listing>(text) is some(listing) and listing.items.size > max_items {
+    return "A collection can hold up to {max_items} items."
+  }
+
+  "It isn't a collection, or it has been damaged."
 }
 
 fn admitted(opened: Museum) -> Museum {

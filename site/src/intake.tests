@@ -18,6 +18,15 @@ test "a file's stray spaces are dropped, and so is a mark on what can't be lost"
   expect opened.items == [Item { id: 7, name: "Loom", role: :language, note: "Old." }]
 }
 
+test "a full file opens, and is called damaged if it is" {
+  var items = List.filled_by(500, id => Item { id, name: "{id}", role: :language })
+  expect read_file(file_of(items)).items == items
+  items[1].id = 0
+  expect read_file(file_of(items)) fails Problem {
+    message: "It isn't a collection, or it has been damaged.",
+  }
+}
+
 type Slip = padded | marked_lost | renamed(Text) | named_after(u8) | named_as_code_of(u8)
 
 fn with_slip(take items: List<Item>, at: Size, slip: Slip) -> List<Item> {
