@@ -1,6 +1,7 @@
 import json
 import test_tabs { css, open_tab }
 import ./helpers { address_of, museum_of }
+import ./sample
 
 with test_tabs
 
@@ -56,6 +57,18 @@ test "on a phone, nothing sticks out, and picking a lost tool brings its chain i
   expect 0.0 <= tab.bounding_box(css(".centerpiece h2")).y < 400.0
   tab.visit("/?show=catalogue")
   expect not tab.overflows_horizontally(css("html"))
+}
+
+test "on a phone, every screen shows its whole name" {
+  tab = open_tab("/")
+  tab.resize(390, 800)
+  wall = tab.bounding_box(css(".gallery ul"))
+  for exhibit in sample.collection().of_kind(:exhibit) {
+    name = css(".gallery .name", text: exhibit.name)
+    expect tab.is_visible(name) and not tab.overflows_horizontally(name)
+    box = tab.bounding_box(name)
+    expect box.y + box.height <= wall.y + wall.height and box.x + box.width <= 390.0
+  }
 }
 
 test "clicking and typing at random never breaks the page" {

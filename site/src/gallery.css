@@ -57,10 +57,10 @@ a[aria-current] { border-color: var(--amber) }
   .gallery { display: block; padding: 0 }
   .tally { margin: 0 var(--margin) }
   .tally strong { display: inline; font-size: 1.2rem }
-  ul { flex-wrap: wrap; max-height: 9.5rem; padding: 0 .6rem .4rem }
+  ul { flex-wrap: wrap; max-height: 12.5rem; padding: 0 .4rem .4rem }
   li { flex: 0 0 calc(100% / 6) }
-  a { padding: .3rem 0 .2rem }
+  a { align-content: start; gap: .2rem; height: 100%; padding: .3rem .1rem .2rem }
   .screen { width: 3.3rem; height: 2.9rem }
   .screen :global(svg) { width: 1.25rem; height: 1.25rem }
-  .name { display: none }
+  .name { font-size: .7rem; line-height: 1.2; text-align: center; white-space: normal }
 }
