@@ -34,6 +34,7 @@ h3 { font-size: 1.2rem }
 
 .catalogue { padding: 1rem 1.25rem; border: 1px solid var(--border); border-radius: var(--radius); background: var(--background) }
 .catalogue h2 { margin-bottom: .75rem; font-size: 2.2rem; line-height: 1.1 }
+.catalogue .badges { display: inline-flex; gap: .3rem }
 .archive { width: 33rem }
 
 .item-link { display: inline-flex; align-items: center; gap: .4rem; vertical-align: middle; color: inherit; font-weight: 500; text-decoration: none }

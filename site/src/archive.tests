@@ -28,6 +28,16 @@ test "a downloaded collection opens in another browser" {
   expect friend.is_visible("6 of 12")
 }
 
+test "a save or a download from before tools could be given up opens with none given up" {
+  earlier = `{"items":[{"id":1,"name":"Mill","role":{"kind":"machine"},"is_lost":true,"note":""},`
+    + `{"id":2,"name":"Quern","role":{"kind":"emulator","imitates":1,"written_in":1},`
+    + `"is_lost":true,"note":""}]}`
+  tab = open_tab("/")
+  if each(true, false) { tab.store(:local, "museum", earlier) } else { drop(tab, earlier) }
+  tab.reload()
+  expect tab.texts(css(".wanted :is(strong, .badge)")) == ["Quern"]
+}
+
 test "a bad file is refused, and the collection stays" {
   tab = open_tab("/")
   drop(

@@ -5,7 +5,7 @@ import ./chain { Id }
 import ./collection
 import ./editor
 import ./item { Item }
-import ./labels { ItemLink, StandingBadge }
+import ./labels { GivenUpBadge, ItemLink, StandingBadge }
 import ./standing
 import ./wording
 
@@ -41,7 +41,9 @@ pub view Catalogue() {
         entry = collection.current.get(row.id) else return
         match field {
           "name" => <ItemLink entry={entry}/>
-          "today" => <StandingBadge entry={entry}/>
+          "today" => <span class="badges">
+            <StandingBadge entry={entry}/><GivenUpBadge entry={entry}/>
+          </span>
           "actions" => <EditButton entry={entry}/>
           else => "{@table.cell_text(row, field)}"
         }

@@ -6,7 +6,7 @@ import ./chain { Id }
 import ./collection
 import ./editor
 import ./item { Item }
-import ./labels { StandingBadge }
+import ./labels { GivenUpBadge, StandingBadge }
 import ./prospect
 import ./relations { Relations }
 import ./symbols { ItemIcon }
@@ -34,12 +34,20 @@ view Placard(subject: Item) {
     <h2>{subject.name}</h2>
     <span class="kind"><ItemIcon entry={subject}/>{subject.kind().label}</span>
     <StandingBadge entry={subject}/>
+    <GivenUpBadge entry={subject}/>
     <div class="actions">
       <button class="ghost" on.click={editor.open(subject)}>"Edit"</button>
+      if subject.is_lost_tool() { <GiveUpButton subject={subject}/> }
       if subject.kind().can_be_lost() { <LostButton subject={subject}/> }
     </div>
   </header>
   if not subject.note.is_blank() { <p class="note">{subject.note}</p> }
+}
+
+view GiveUpButton(subject: Item) {
+  <button class="ghost" on.click={collection.set_given_up(subject.id, not subject.is_given_up)}>
+    if subject.is_given_up { "Look for it again" } else { "Give up on it" }
+  </button>
 }
 
 table lost_button_label(is_machine: Bool, is_lost: Bool) -> Str {

@@ -99,3 +99,66 @@ test "a search that's cut short says so, and names a set with no spare tool" {
   tab.click("Mark {tools} as found")
   expect tab.texts(css(".lit")) == ["Sums"]
 }
+
+test "a tool that's given up is tagged, and keeps its score, its rank and its verdicts" {
+  tab = open_tab(address_of("Clockwork Ghost"))
+  ranks = tab.texts(css(".wanted :is(.score, strong)"))
+  expect tab.count(css(".given-up")) == 0
+  tab.click("Give up on it")
+  expect tab.texts(css(".centerpiece header .badge")) == ["Lost", "Given up"]
+  expect tab.texts(css(".wanted li:has(.given-up) :is(.score, strong, .badge)"))
+    == ["4", "Clockwork Ghost", "Given up"]
+  expect tab.texts(css(".wanted :is(.score, strong)")) == ranks
+
+  tab.click("Star Almanac, dark")
+  expect tab.texts(css(".verdict"))
+    == ["It can't be run today. Finding Clockwork Ghost would put that right."]
+  tab.click(css("nav a", text: "Catalogue"))
+  expect tab.texts(css("tbody tr:has(.given-up) :is(a, .badge)"))
+    == ["Clockwork Ghost", "Lost", "Given up"]
+}
+
+test "only a lost tool can be given up on" {
+  tab = open_tab(address_of(each("Wren", "Aesop", "Loom", "Evensong")))
+  expect not tab.is_visible("Give up on it")
+}
+
+test "giving up can be taken back, and ends when the tool is found" {
+  tab = open_tab(address_of("Clockwork Ghost"))
+  for (button, is_given_up) in [
+    ("Give up on it", true), ("Undo", false), ("Redo", true), ("Look for it again", false),
+    ("Undo", true), ("Mark as found", false), ("Undo", true), ("Mark as found", false),
+    ("Mark as lost", false),
+  ] {
+    tab.click(button)
+    expect tab.is_visible("Look for it again") == is_given_up
+    expect tab.count(css(".given-up")) == if is_given_up { 2 } else { 0 }
+  }
+}
+
+test "a tool stays given up through an edit and a reload, unless the form says that it's found" {
+  tab = open_tab(address_of("Clockwork Ghost"))
+  tab.click("Give up on it")
+  tab.click("Edit")
+  tab.type("Note", "The tape was burnt.")
+  tab.click("Save")
+  tab.reload()
+  expect tab.is_visible("The tape was burnt.") and tab.is_visible("Look for it again")
+
+  for _ in 0..2 {
+    tab.click("Edit")
+    tab.click("It's lost")
+    tab.click("Save")
+  }
+
+  expect tab.texts(css(".centerpiece header .badge")) == ["Lost"]
+}
+
+test "a form that was open in another tab can't take the mark away" {
+  (first, second) = (open_tab(address_of("First Egg")), open_tab(address_of("First Egg")))
+  first.click("Edit")
+  second.click("Give up on it")
+  first.click("Save")
+  expect first.is_visible("This entry has changed in another tab. Cancel, and open it again.")
+  expect second.is_visible("Look for it again")
+}

@@ -57,6 +57,8 @@ fn change<R: Owned, E>(make_change: pure fn(edit Museum) -> R fails E) -> R fail
 
 pub fn set_lost(ids: List<Id>, is_lost: Bool) { change(it => it.set_lost(ids, is_lost)) }
 
+pub fn set_given_up(id: Id, is_given_up: Bool) { change(it => it.set_given_up(id, is_given_up)) }
+
 pub fn save(entry: EntryDraft) -> Id { change(it => entry.save(edit it)) }
 
 pub fn remove(entry: Item) {

@@ -149,6 +149,13 @@ pub fn EntryDraft.save(self, edit museum: Museum) -> Id {
       and @describes(saved.role, museum.items)
   }
 
+  // A tool stays given up for just as long as it stays lost.
+  claim if succeeds {
+    museum.get(result) is some(saved)
+      and saved.is_given_up
+        == (saved.is_lost_tool() and @original is some(it) and it.is_given_up_tool())
+  }
+
   // It meets the rules that a file has to, and so do the codes that come with it.
   claim if succeeds {
     museum.get(result) is some(saved) and intake.makes_sense(saved)
@@ -180,7 +187,8 @@ pub fn EntryDraft.save(self, edit museum: Museum) -> Id {
   var next = copy museum
   role = @role(edit next)
   id = @original?.id else next.unused_id()
-  entry = intake.tidied(Item { id, name: @name, role, is_lost: @is_lost, note: @note })
+  is_given_up = @original is some(original) and original.is_given_up_tool()
+  entry = intake.tidied(Item { id, name: @name, role, is_lost: @is_lost, note: @note, is_given_up })
   intake.check_entry(entry)
   put(edit next, entry)
 

@@ -10,9 +10,10 @@ import ./naming
 
 pub data Problem { message: Text }
 
-// A translator writes another code than it reads, and only a machine or a tool can be lost.
+// A translator writes another code than it reads, only a machine or a tool can be lost, and only a
+// lost tool can be given up.
 pub spec fn makes_sense(entry: Item) -> Bool {
-  match entry.role {
+  (entry.is_lost_tool() or not entry.is_given_up) and match entry.role {
     :translator(tool) => tool.from != tool.to
     :exhibit(_) | :language => not entry.is_lost
     :machine | :emulator(_) => true
@@ -24,9 +25,15 @@ pub fn tidied(entry: Item) -> Item {
   claim result.id == entry.id and result.role == entry.role
   claim result.name == unicode.trim(entry.name) and result.note == unicode.trim(entry.note)
   claim result.is_lost == (entry.is_lost and entry.role is not :exhibit(_) | :language)
+  claim result.is_given_up == (entry.is_given_up and result.is_lost_tool())
 
-  is_lost = entry.is_lost and entry.kind().can_be_lost()
-  Item { ..entry, name: unicode.trim(entry.name), is_lost, note: unicode.trim(entry.note) }
+  Item {
+    ..entry,
+    name: unicode.trim(entry.name),
+    is_lost: entry.is_lost and entry.kind().can_be_lost(),
+    note: unicode.trim(entry.note),
+    is_given_up: entry.is_given_up_tool(),
+  }
 }
 
 pub fn check_entry(entry: Item) {

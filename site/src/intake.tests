@@ -1,3 +1,4 @@
+import ./by_hand
 import ./draft
 import ./helpers { Plan, file_of, museum_of }
 import ./sample
@@ -16,6 +17,14 @@ test "a file's stray spaces are dropped, and so is a mark on what can't be lost"
     Item { id: 7, name: " Loom ", role: :language, is_lost: true, note: "Old. " },
   ]))
   expect opened.items == [Item { id: 7, name: "Loom", role: :language, note: "Old." }]
+}
+
+test "a file keeps the marks of lost tools that are given up, and drops any other" (plan: Plan) {
+  items =
+    plan.museum().items.filter(it => not (it.role is :translator(tool) and tool.from == tool.to))
+  opened = read_file(file_of(items.map(entry => Item { ..entry, is_given_up: true })))
+  expect opened.items
+    == items.map(entry => Item { ..entry, is_given_up: by_hand.is_lost_tool(entry) })
 }
 
 test "a full file opens, and is called damaged if it is" {

@@ -34,8 +34,16 @@ pub data Emulator { imitates: Id, written_in: Id }
 pub type Role = exhibit(Exhibit) | language | machine | translator(Translator) | emulator(Emulator)
 pub Role is Json { tag = :member("kind") }
 
-// A machine that `is_lost` is one of which no working example is left.
-pub data Item { key id: Id, name: Text, role: Role, is_lost: Bool = false, note: Text = "" }
+// A machine that `is_lost` is one of which no working example is left. A lost tool that
+// `is_given_up` is left out of every search plan.
+pub data Item {
+  key id: Id,
+  name: Text,
+  role: Role,
+  is_lost: Bool = false,
+  note: Text = "",
+  is_given_up: Bool = false,
+}
 pub Item is Json
 
 // A machine runs its own code, an emulator that of the machine it imitates, and a translator the
@@ -79,6 +87,12 @@ pub fn Item.is_lost_tool(self) -> Bool {
   claim result == (@is_lost and @role is :translator(_) | :emulator(_))
 
   @is_lost and @kind().is_tool()
+}
+
+pub fn Item.is_given_up_tool(self) -> Bool {
+  claim result == (@is_given_up and @is_lost and @role is :translator(_) | :emulator(_))
+
+  @is_given_up and @is_lost_tool()
 }
 
 pub fn Item.written_in(self) -> Id? {

@@ -122,10 +122,16 @@ pub fn Museum.put(edit self, entry: Item) {
   @items[at] = entry
 }
 
-// The items with these ids have this mark, and nothing else has changed.
+// The items with these ids have this mark, and aren't given up if it's new. Nothing else has
+// changed.
 pub spec fn is_marked(before: Museum, after: Museum, ids: [Id], is_lost: Bool) -> Bool {
   after.items.size == before.items.size and every at, entry in before.items {
-    after.items[at] == if ids.has(entry.id) { Item { ..entry, is_lost } } else { entry }
+    after.items[at]
+      == if ids.has(entry.id) and entry.is_lost != is_lost {
+        Item { ..entry, is_lost, is_given_up: false }
+      } else {
+        entry
+      }
   }
 }
 
@@ -133,7 +139,22 @@ pub fn Museum.set_lost(edit self, ids: [Id], is_lost: Bool) {
   claim is_marked(old self, self, ids, is_lost)
 
   for edit entry in @items {
-    if ids.has(entry.id) { entry.is_lost = is_lost }
+    if ids.has(entry.id) and entry.is_lost != is_lost {
+      entry.is_lost = is_lost
+      entry.is_given_up = false
+    }
+  }
+}
+
+// It does nothing unless the item is a lost tool, since another tab may just have found it.
+pub fn Museum.set_given_up(edit self, id: Id, is_given_up: Bool) {
+  claim @items.size == old @items.size and every at, entry in old @items {
+    @items[at]
+      == if entry.id == id and entry.is_lost_tool() { Item { ..entry, is_given_up } } else { entry }
+  }
+
+  for edit entry in @items {
+    if entry.id == id and entry.is_lost_tool() { entry.is_given_up = is_given_up }
   }
 }
 

@@ -1,4 +1,5 @@
 import ./item { Emulator, Exhibit }
+import ./sample
 
 const quill = Item { id: 1, name: "Quill", role: :language }
 const almanac = Item { id: 2, name: "Almanac", role: :exhibit(Exhibit { written_in: 1 }) }
@@ -47,4 +48,13 @@ test "a full museum takes no new item, though its own can still change" {
   for id in 1..=max_items { museum.put(Item { ..quill, id }) }
   expect museum.put(Item { ..quill, id: museum.unused_id() }) fails Refusal.full
   museum.put(Item { ..quill, name: "Quill 2" })
+}
+
+test "only a lost tool can be given up, and marking it as lost again leaves it so" {
+  var museum = sample.collection()
+  for entry in sample.collection().items { museum.set_given_up(entry.id, true) }
+
+  museum.set_lost(museum.items.map(entry => entry.id), true)
+  expect museum.items.filter(entry => entry.is_given_up).map(entry => entry.id)
+    == [35, 36, 37, 38, 39, 42, 43]
 }

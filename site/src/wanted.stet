@@ -1,6 +1,7 @@
 // The ranking of lost tools.
 import ./address
 import ./collection
+import ./labels { GivenUpBadge }
 import ./ranking { Wanted }
 import ./symbols { ItemIcon }
 import ./wording
@@ -26,7 +27,7 @@ view Poster(row: Wanted) {
   <li class.scoreless={row.revives.is_empty()}>
     <a href={address.of(row.tool.id)} aria-current={if address.is_centered(row.tool.id) { "true" }}>
       <span class="score">"{row.revives.size}"</span>
-      <strong>{row.tool.name}</strong>
+      <span class="heading"><strong>{row.tool.name}</strong><GivenUpBadge entry={row.tool}/></span>
       <small>{wording.job(collection.current, row.tool)}</small>
       <span class="revives">
         for exhibit in row.revives {
