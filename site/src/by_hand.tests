@@ -62,3 +62,13 @@ pub fn has_stack(items: [Item], code: Id, height: Int) -> Bool {
 
 // A generated museum has an exhibit in every code, so its exhibits show which codes run.
 pub fn running_codes(items: [Item]) -> List<Id> { running_exhibits(items).filter_map(source_of) }
+
+pub fn sought(items: [Item]) -> List<Id> {
+  items.filter(entry => is_lost_tool(entry) and not entry.is_given_up).map(tool => tool.id)
+}
+
+// The dark exhibits that would run with these finds.
+pub fn revived(items: [Item], found: [Id]) -> List<Item> {
+  today = running_exhibits(at_hand(items))
+  running_exhibits(at_hand(items, found: found)).filter(exhibit => not today.has(exhibit))
+}

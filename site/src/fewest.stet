@@ -11,7 +11,7 @@ part proofs/fewest
 const most_tries = 10_000
 
 // With no more lost tools than this, the search is never cut short.
-const few_tools = 12
+pub const few_tools = 12
 
 pub data CutShort {}
 
@@ -122,7 +122,7 @@ pub spec fn Search.is_choice(self, finds: [Part], most: Int) -> Bool {
   finds.size <= most and every tool in finds { @lost.has(tool) }
 }
 
-fn Search.would_help(self, tool: Part, running: Set<Id>) -> Bool {
+pub fn Search.would_help(self, tool: Part, running: Set<Id>) -> Bool {
   is_next(tool, running) and @wanted.has(tool.gives)
 }
 

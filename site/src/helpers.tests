@@ -90,6 +90,60 @@ pub fn with_roads(lengths: [Int]) -> Museum {
   museum
 }
 
+// The Mill works, four exhibits are written in Ash and two in Cedar. The lost A turns Ash into Birch,
+// and B and C turn Birch and Cedar into Mill code. Each grove is one more language, with an exhibit
+// and a lost translator of its own.
+pub fn with_groves(groves: Int) -> Museum {
+  var museum = Museum()
+  mill = add_named(edit museum, "Mill", :machine)
+  ash = add_named(edit museum, "Ash", :language)
+  birch = add_named(edit museum, "Birch", :language)
+  cedar = add_named(edit museum, "Cedar", :language)
+  for written_in in [ash, ash, ash, ash, cedar, cedar] {
+    add(edit museum, :exhibit(Exhibit { written_in }), false)
+  }
+
+  for (name, from, to) in [("A", ash, birch), ("B", birch, mill), ("C", cedar, mill)] {
+    role = Role.translator(Translator { from, to, written_in: mill })
+    _ = add_named(edit museum, name, role, is_lost: true)
+  }
+
+  for grove in 1..=groves {
+    from = add_named(edit museum, "Grove {grove}", :language)
+    add(edit museum, :exhibit(Exhibit { written_in: from }), false)
+    add(edit museum, :translator(Translator { from, to: mill, written_in: mill }), true)
+  }
+
+  museum
+}
+
+// Only the first machine works, and each has up to two exhibits. Tools mostly rest on earlier codes
+// than the one that they run, so many finds only pay together. A few survive, and a few are given up.
+pub fn thicket(seed: u32, lost_tools: Int) -> Museum {
+  codes = lost_tools * 2 / 3 + 3
+  var rng = random.new(seed), museum = Museum()
+  for id in 1..=codes { add(edit museum, :machine, id > 1) }
+  for written_in in 1..=codes {
+    for _ in 0..rng.below(3) { add(edit museum, :exhibit(Exhibit { written_in }), false) }
+  }
+
+  var served = List.filled_by(lost_tools + 3, at => 2 + at % (codes - 1))
+  rng.shuffle(edit served)
+  for at, from in served {
+    written_in = 1 + rng.below(if rng.below(5) == 0 { codes } else { from - 1 })
+    role: Role = if rng.below(3) == 0 {
+      :emulator(Emulator { imitates: from, written_in })
+    } else {
+      :translator(Translator { from, to: 1 + rng.below(from - 1), written_in })
+    }
+
+    id = add_named(edit museum, "Tool {at}", role, is_lost: at < lost_tools)
+    museum.set_given_up(id, rng.below(8) == 0)
+  }
+
+  museum
+}
+
 fn add_named(edit museum: Museum, name: Str, role: Role, is_lost: Bool = false) -> Id {
   id = museum.unused_id()
   museum.put(Item { id, name, role, is_lost })
