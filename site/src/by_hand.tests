@@ -1,7 +1,7 @@
 // A model that works as a curator would. It reads an item's fields and calls none of the page's
 // functions, so that it can't share their mistakes.
 import ./chain { Id }
-import ./item { Item }
+import ./item { Exhibit, Item }
 
 pub fn is_lost_tool(entry: Item) -> Bool {
   entry.is_lost and entry.role is :translator(_) | :emulator(_)
@@ -71,4 +71,15 @@ pub fn sought(items: [Item]) -> List<Id> {
 pub fn revived(items: [Item], found: [Id]) -> List<Item> {
   today = running_exhibits(at_hand(items))
   running_exhibits(at_hand(items, found: found)).filter(exhibit => not today.has(exhibit))
+}
+
+// Whether an exhibit would run in each code that the tool waits for. It borrows the tool's id.
+pub fn could_be_used(items: [Item], tool: Item) -> Bool {
+  var codes: List<Id> = [source_of(tool) else panic("a tool is written in some code")]
+  if tool.role is :translator(translator) { codes.push(translator.to) }
+
+  codes.all(written_in => {
+    probe = Item { ..tool, role: :exhibit(Exhibit { written_in }) }
+    running_exhibits(items + [probe]).has(probe)
+  })
 }
