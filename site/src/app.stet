@@ -9,6 +9,7 @@ import ./collection
 import ./editor { Editor }
 import ./gallery { Gallery }
 import ./masthead { Masthead }
+import ./planner { Planner }
 import ./salvage { Salvage }
 import ./unreadable
 import ./wanted { MostWanted }
@@ -26,6 +27,8 @@ view Page() {
     <main class="explorer">
       if address.shows_catalogue {
         <Catalogue/>
+      } else if address.shows_plan {
+        <Planner/>
       } else if address.centered is some(subject) {
         <Centerpiece key={subject.id} subject={subject}/>
       } else {

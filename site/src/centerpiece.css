@@ -1,6 +1,7 @@
 header { display: flex; flex-wrap: wrap; align-items: center; gap: .4rem .8rem }
 h2 { min-width: 0; margin: 0; font-size: 2.2rem; line-height: 1.1 }
 
+.actions { flex-wrap: wrap; justify-content: end }
 .kind { display: flex; align-items: center; gap: .3rem; color: var(--muted-foreground); font-size: .9rem }
 .note { margin: .3rem 0 0; color: var(--muted-foreground); font: italic 1.15rem/1.35 var(--font-heading) }
 .verdict { margin: .5rem 0 .75rem }

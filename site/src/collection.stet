@@ -10,6 +10,7 @@ import ./museum { Museum }
 import ./news
 import ./ranking
 import ./sample
+import ./shortlist
 import ./unreadable
 
 var history = undo.History<Museum>.new(max_steps: 100)
@@ -20,6 +21,7 @@ live saved = storage.slot("museum", sample.collection(), on.outside_change: @his
 pub live current: Museum = @saved.value
 pub live today = chain.assemble(@current.parts())
 pub live most_wanted = ranking.most_wanted(@current)
+pub live shortlists = shortlist.for_each_allowance(@current, @most_wanted)
 pub live exhibits = @current.of_kind(:exhibit)
 pub live running = @exhibits.count(exhibit => ranking.is_running_exhibit(exhibit, @today))
 pub live can_undo = @history.can_undo()

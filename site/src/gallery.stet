@@ -3,11 +3,14 @@ import ./address
 import ./collection
 import ./impact
 import ./item { Item }
+import ./planner
 import ./ranking
 import ./symbols { ItemIcon }
 
-// While something that's lost is centered, the screens that it would light have a glimmer.
-live promised = if address.centered is some(subject)
+// While the plan or something that's lost is on show, the screens that it would light have a glimmer.
+live promised = if address.shows_plan {
+  planner.current.revives.map(exhibit => exhibit.id)
+} else if address.centered is some(subject)
     and subject.is_lost
     and subject.kind().can_be_lost() {
   impact.of(collection.current, subject).exhibits.map(exhibit => exhibit.id)

@@ -16,11 +16,14 @@ pub view Masthead() {
   <header class="masthead dark">
     <h1><Icon name={icons.blocks}/>"Getting Old Code Running"</h1>
     <nav>
-      <a href={address.explorer()} aria-current={if not address.shows_catalogue { "page" }}>
+      <a href={address.explorer()} aria-current={if address.shows_explorer { "page" }}>
         "Explore"
       </a>
       <a href={address.catalogue()} aria-current={if address.shows_catalogue { "page" }}>
         "Catalogue"
+      </a>
+      <a href={address.search_plan()} aria-current={if address.shows_plan { "page" }}>
+        "Search plan"
       </a>
     </nav>
     <div class="actions">

@@ -2,6 +2,7 @@
 import ./chain { Id }
 import ./item { Item }
 import ./museum { Museum }
+import ./plan { SearchPlan }
 import ./prospect { Prospect }
 import ./impact
 
@@ -68,4 +69,13 @@ pub fn consequence(museum: Museum, entry: Item, effect: impact.Impact) -> Text {
     :if_code_ran(id) => "Getting {code(museum, id)} to run would revive {exhibits}."
     :if_code_stopped(id) => "If {code(museum, id)} stopped running, {exhibits} would go dark."
   }
+}
+
+pub fn summary(search: SearchPlan, running: Int, exhibits: Int) -> Text {
+  doubt = if search.is_best { "" } else { " A better plan may exist." }
+  if search.rows.is_empty() { return "No search of this size would revive an exhibit.{doubt}" }
+
+  finds = search.rows.size.with_noun("find", "finds")
+  revived = search.revives.size.with_noun("exhibit", "exhibits")
+  "{finds} would revive {revived}, so {running + search.revives.size} of {exhibits} would run.{doubt}"
 }

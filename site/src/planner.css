@@ -1,0 +1,33 @@
+.planner { overflow-wrap: anywhere }
+
+header, .allowance { display: flex; flex-wrap: wrap; align-items: center; justify-content: space-between; gap: .5rem .8rem }
+h2 { margin: 0; font-size: 2.2rem; line-height: 1.1 }
+h3 { margin: 1.5rem 0 .5rem }
+.summary { margin: .75rem 0; font-size: 1.1rem }
+
+ol, ul { margin: 0; padding: 0; list-style: none }
+
+.finds { display: grid; gap: .5rem; margin-bottom: .75rem }
+.finds > li {
+  display: grid;
+  grid-template-columns: 1.2rem minmax(0, 2fr) minmax(0, 3fr);
+  align-items: center;
+  gap: .4rem .8rem;
+  padding: .7rem .9rem;
+  border: 1px solid var(--border);
+  border-radius: var(--radius);
+  background: var(--card);
+  counter-increment: find;
+}
+.finds > li::before { content: counter(find) "."; color: var(--muted-foreground); white-space: nowrap }
+.finds p { margin: 0 }
+.tool small { display: block }
+
+.chips { display: flex; flex-wrap: wrap; gap: .4rem }
+.chips :global(a) { padding: .25rem .7rem; border-radius: 1rem; background: var(--secondary) }
+.finds .chips :global(a) { background: #33260c; color: var(--amber) }
+
+@media (width < 44rem) {
+  .finds > li { grid-template-columns: 1.2rem minmax(0, 1fr) }
+  .finds > li > * { grid-column: 2 }
+}
