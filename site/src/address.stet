@@ -11,7 +11,13 @@ pub live shows_plan = router.query("show") == "plan"
 pub live shows_explorer = not @shows_catalogue and not @shows_plan
 pub live centered = if @shows_explorer { named_item() } else { none }
 
-live chosen_allowance: Int? = if number("allowance") is some(finds) and 1 <= finds <= largest_allowance { finds } else { none }
+live chosen_allowance: Int? = if number("allowance") is some(finds)
+    and 1 <= finds <= largest_allowance {
+  finds
+} else {
+  none
+}
+
 pub live allowance = @chosen_allowance else 2
 
 // The lost tool to draw the chain with, as though it had been found.
@@ -54,4 +60,6 @@ pub fn center(id: Id) { router.push(of(id)) }
 
 pub fn center_nothing() { router.replace("?") }
 
-pub fn allow(finds: Int) { router.replace(router.with_current_query("?allowance={finds}")) }
+pub fn allow(finds: Int) {
+  router.replace(router.with_current_query("?allowance={finds}"))
+}

@@ -7,12 +7,11 @@ import ./planner
 import ./ranking
 import ./symbols { ItemIcon }
 
-// While the plan or something that's lost is on show, the screens that it would light have a glimmer.
+// While the plan or something that's lost is on show, the screens that it would light have a
+// glimmer.
 live promised = if address.shows_plan {
   planner.current.revives.map(exhibit => exhibit.id)
-} else if address.centered is some(subject)
-    and subject.is_lost
-    and subject.kind().can_be_lost() {
+} else if address.centered is some(subject) and subject.is_lost and subject.kind().can_be_lost() {
   impact.of(collection.current, subject).exhibits.map(exhibit => exhibit.id)
 } else {
   []

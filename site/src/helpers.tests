@@ -90,9 +90,9 @@ pub fn with_roads(lengths: [Int]) -> Museum {
   museum
 }
 
-// The Mill works, four exhibits are written in Ash and two in Cedar. The lost A turns Ash into Birch,
-// and B and C turn Birch and Cedar into Mill code. Each grove is one more language, with an exhibit
-// and a lost translator of its own.
+// The Mill works, four exhibits are written in Ash and two in Cedar. The lost A turns Ash into
+// Birch, and B and C turn Birch and Cedar into Mill code. Each grove is one more language, with an
+// exhibit and a lost translator of its own.
 pub fn with_groves(groves: Int) -> Museum {
   var museum = Museum()
   mill = add_named(edit museum, "Mill", :machine)
@@ -118,7 +118,8 @@ pub fn with_groves(groves: Int) -> Museum {
 }
 
 // Only the first machine works, and each has up to two exhibits. Tools mostly rest on earlier codes
-// than the one that they run, so many finds only pay together. A few survive, and a few are given up.
+// than the one that they run, so many finds only pay together. A few survive, and a few are given
+// up.
 pub fn thicket(seed: u32, lost_tools: Int) -> Museum {
   codes = lost_tools * 2 / 3 + 3
   var rng = random.new(seed), museum = Museum()

@@ -44,6 +44,7 @@ pub data Item {
   note: Text = "",
   is_given_up: Bool = false,
 }
+
 pub Item is Json
 
 // A machine runs its own code, an emulator that of the machine it imitates, and a translator the

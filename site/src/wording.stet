@@ -73,7 +73,9 @@ pub fn consequence(museum: Museum, entry: Item, effect: impact.Impact) -> Text {
 
 pub fn summary(search: SearchPlan, running: Int, exhibits: Int) -> Text {
   doubt = if search.is_best { "" } else { " A better plan may exist." }
-  if search.rows.is_empty() { return "No search of this size would revive an exhibit.{doubt}" }
+  if search.rows.is_empty() {
+    return "No search of this size would revive an exhibit.{doubt}"
+  }
 
   finds = search.rows.size.with_noun("find", "finds")
   revived = search.revives.size.with_noun("exhibit", "exhibits")
