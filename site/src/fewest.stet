@@ -135,7 +135,7 @@ spec fn Search.leads_to_goals(self, running: Set<Id>, finds: [Part]) -> Bool {
   }
 }
 
-spec fn Search.could_end_at(self, end: SpecSet<Id>, running: Set<Id>, finds: [Part]) -> Bool {
+pub spec fn Search.could_end_at(self, end: SpecSet<Id>, running: Set<Id>, finds: [Part]) -> Bool {
   @at_hand.could_end_at(end, running) and every tool in finds {
     if @wanted.has(tool.gives) and every need in tool.needs { end.has(need) } {
       end.has(tool.gives)
