@@ -109,13 +109,13 @@ fn smallest(museum: Museum, known: [Id], goals: [Id]) -> List<Id> {
   ids
 }
 
-fn lost_parts(museum: Museum) -> List<Part> {
+pub fn lost_parts(museum: Museum) -> List<Part> {
   claim are_lost_parts(museum, result) and result.size == museum.lost_tools().size
 
   museum.lost_tools().map(tool => tool.part() else panic("every tool is a part"))
 }
 
-spec fn are_lost_parts(museum: Museum, parts: [Part]) -> Bool {
+pub spec fn are_lost_parts(museum: Museum, parts: [Part]) -> Bool {
   parts.all_distinct(part => part.id) and every part: Part {
     parts.has(part) == any tool in museum.lost_tools() { tool.part() == part }
   }

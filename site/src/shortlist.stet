@@ -1,11 +1,14 @@
 // Which lost tools to look for, when only a few can be.
-import ./chain { Id }
+import ./chain { Id, Part, can_run }
 import ./fewest { Search, few_tools }
 import ./item { Item }
 import ./museum { Museum }
-import ./ranking { Wanted }
+import ./prospect { lost_parts }
+import ./ranking { Wanted, is_revived }
 import ./reach { Toolkit }
 import ./richest
+
+part proofs/shortlist
 
 pub const largest_allowance = 6
 
@@ -16,17 +19,75 @@ const most_tries = 10_000
 // Unless it `is_best`, the search was cut short.
 pub data Shortlist { tools: List<Id>, is_best: Bool }
 
+pub spec fn revives(museum: Museum, finds: [Id]) -> Int {
+  museum.items.count(entry => is_revived(entry, museum.parts(), museum.parts(found: finds)))
+}
+
+pub spec fn is_sought(museum: Museum, id: Id) -> Bool {
+  any tool in museum.items {
+    tool.id == id and tool.is_lost_tool() and not tool.is_given_up
+  }
+}
+
+pub spec fn is_allowed(museum: Museum, finds: [Id], allowance: Int) -> Bool {
+  finds.size <= allowance and every id in finds { is_sought(museum, id) }
+}
+
+spec fn has_no_spare(museum: Museum, tools: [Id]) -> Bool {
+  every id in tools {
+    revives(museum, tools.filter(it => it != id)) < revives(museum, tools)
+  }
+}
+
+spec fn none_revives_more(museum: Museum, allowance: Int, count: Int) -> Bool {
+  every finds: List<Id> {
+    if is_allowed(museum, finds, allowance) { revives(museum, finds) <= count }
+  }
+}
+
+// No set within the allowance revives more, and each one with fewer tools revives less.
+pub spec fn is_unbeatable(museum: Museum, tools: [Id], allowance: Int) -> Bool {
+  none_revives_more(museum, allowance, revives(museum, tools))
+    and none_revives_more(museum, tools.size - 1, revives(museum, tools) - 1)
+}
+
+spec fn Shortlist.is_sound(self, museum: Museum, allowance: Int) -> Bool {
+  is_allowed(museum, @tools, allowance)
+    and has_no_spare(museum, @tools)
+    and if @is_best {
+      is_unbeatable(museum, @tools, allowance)
+    } else {
+      allowance > 2 and museum.lost_tools().size > 12
+    }
+}
+
+// What an allowance buys from the top of the ranking.
+spec fn top_of(wanted: [Wanted], allowance: Int) -> [Id] {
+  ids = wanted.filter(row => not row.tool.is_given_up).map(row => row.tool.id)
+  if 0 <= allowance < ids.size { ids[..allowance] } else { ids }
+}
+
 // The lost tools that the curator hasn't given up on.
 pub fn sought(museum: Museum) -> List<Id> {
+  claim every id: Id { result.has(id) == is_sought(museum, id) }
+
   museum.lost_tools().filter(tool => not tool.is_given_up).map(tool => tool.id)
 }
 
 pub fn running_with(museum: Museum, found: [Id]) -> Set<Id> {
+  claim every code: Id {
+    result.has(code) == can_run(museum.parts(found: found), code)
+  }
+
   Toolkit(museum.parts(found: found)).running_codes()
 }
 
 // The exhibits that would run with `finds`, and wouldn't with just `earlier`.
 pub fn revived_by(museum: Museum, finds: [Id], earlier: [Id] = []) -> List<Item> {
+  claim result == museum.items.filter(
+    entry => is_revived(entry, museum.parts(found: earlier), museum.parts(found: finds))
+  )
+
   (before, after) = (running_with(museum, earlier), running_with(museum, finds))
   museum.items.filter(
     entry => entry.role is :exhibit(it)
@@ -35,7 +96,11 @@ pub fn revived_by(museum: Museum, finds: [Id], earlier: [Id] = []) -> List<Item>
   )
 }
 
-fn count_revived(museum: Museum, finds: [Id]) -> Int { revived_by(museum, finds).size }
+fn count_revived(museum: Museum, finds: [Id]) -> Int {
+  claim result == revives(museum, finds)
+
+  revived_by(museum, finds).size
+}
 
 // The shortlist for each allowance from 0 up. `wanted` is the museum's ranking.
 pub fn for_each_allowance(
@@ -43,6 +108,15 @@ pub fn for_each_allowance(
   wanted: [Wanted],
   limit: Size = most_tries,
 ) -> List<Shortlist> {
+  proved require every row in wanted { museum.lost_tools().has(row.tool) }
+  claim result.size == 7 and every allowance, list in result { list.is_sound(museum, allowance) }
+
+  // Even if the search is cut short, nobody does worse by allowing more, or by heeding the plan.
+  claim every allowance in 1..=6 {
+    revives(museum, result[allowance].tools) >= revives(museum, result[allowance - 1].tools)
+      and revives(museum, result[allowance].tools) >= revives(museum, top_of(wanted, allowance))
+  }
+
   leaders = wanted.filter(row => not row.tool.is_given_up).map(row => row.tool.id)
   var lists: List<Shortlist> = [Shortlist { tools: [], is_best: true }]
   for allowance in 1..=largest_allowance {
@@ -54,9 +128,16 @@ pub fn for_each_allowance(
 
 // The shortlist for one find more than the last of `smaller`.
 fn next(museum: Museum, smaller: [Shortlist], leaders: [Id], limit: Size) -> Shortlist {
+  proved require smaller.size > 0 and every at, list in smaller { list.is_sound(museum, at) }
+  proved require is_allowed(museum, leaders, smaller.size)
+  claim result.is_sound(museum, smaller.size)
+  claim revives(museum, result.tools) >= revives(museum, smaller[smaller.size - 1].tools)
+  claim revives(museum, result.tools) >= revives(museum, leaders)
+
   allowance = smaller.size
   last = smaller[allowance - 1]
   to_beat = count_revived(museum, last.tools)
+  proof all_finds_revive_most(museum, sought(museum), allowance)
   if to_beat == count_revived(museum, sought(museum)) { return last }
 
   is_limited = allowance > 2 and sought(museum).size > few_tools
@@ -79,6 +160,12 @@ fn best_guess(
   take guesses: List<List<Id>>,
   limit: Size,
 ) -> List<Id> {
+  proved require smaller.size >= 2
+    and every at, list in smaller { is_allowed(museum, list.tools, at) }
+  proved require every tools in guesses { is_allowed(museum, tools, smaller.size) }
+  claim is_allowed(museum, result, smaller.size)
+  claim every tools in old guesses { revives(museum, result) >= revives(museum, tools) }
+
   for room in 1..=2 {
     start = smaller[smaller.size - room].tools
     var tries_left: Size? = limit
@@ -90,16 +177,29 @@ fn best_guess(
 
 // Up to `most` finds that would revive the most, once those in `start` have been made.
 fn best_to_add(museum: Museum, start: [Id], most: Size, edit tries_left: Size?) -> List<Id> {
+  claim is_allowed(museum, result, most)
+  claim if old tries_left is none { tries_left is none }
+  claim if start.is_empty() and tries_left != 0 {
+    none_revives_more(museum, most, revives(museum, result))
+  }
+
   ids = sought(museum)
-  lost = museum.parts(found: ids).filter(part => ids.has(part.id))
-  goals = revived_by(museum, ids, earlier: start)
-    .map(exhibit => exhibit.written_in() else panic("an exhibit is written in some code"))
+  lost = lost_parts(museum).filter(part => ids.has(part.id))
+  goals = revived_by(museum, ids, earlier: start).filter_map(exhibit => exhibit.written_in())
   search = Search(museum.parts(found: start), lost, goals)
-  richest.within(search, most, edit tries_left).finds.map(tool => tool.id)
+  best = richest.within(search, most, edit tries_left).finds
+  if start.is_empty() and tries_left != 0 {
+    proof richest_revives_most(museum, search, ids, best, most)
+  }
+
+  best.map(tool => tool.id)
 }
 
 // Leaves out each tool that the rest can do without.
 fn without_spares(museum: Museum, tools: [Id]) -> List<Id> {
+  claim result.size <= tools.size and every id in result { tools.has(id) }
+  claim revives(museum, result) >= revives(museum, tools) and has_no_spare(museum, result)
+
   var kept: List<Id> = tools
   loop {
     whole = count_revived(museum, kept)
