@@ -82,6 +82,6 @@ pub proof fn a_find_keeps_its_promise(before: Museum, after: Museum, row: Wanted
   chain.more_parts_run_more(before.parts(), before.parts(found: [row.tool.id]))
 }
 
-spec fn is_lit(entry: Item, museum: Museum) -> Bool {
+pub spec fn is_lit(entry: Item, museum: Museum) -> Bool {
   entry.role is :exhibit(exhibit) and can_run(museum.parts(), exhibit.written_in)
 }

@@ -19,7 +19,7 @@ const most_tries = 10_000
 // Unless it `is_best`, the search was cut short.
 pub data Shortlist { tools: List<Id>, is_best: Bool }
 
-pub spec fn revives(museum: Museum, finds: [Id]) -> Int {
+spec fn revives(museum: Museum, finds: [Id]) -> Int {
   museum.items.count(entry => is_revived(entry, museum.parts(), museum.parts(found: finds)))
 }
 
@@ -29,7 +29,7 @@ pub spec fn is_sought(museum: Museum, id: Id) -> Bool {
   }
 }
 
-pub spec fn is_allowed(museum: Museum, finds: [Id], allowance: Int) -> Bool {
+spec fn is_allowed(museum: Museum, finds: [Id], allowance: Int) -> Bool {
   finds.size <= allowance and every id in finds { is_sought(museum, id) }
 }
 
@@ -46,7 +46,7 @@ spec fn none_revives_more(museum: Museum, allowance: Int, count: Int) -> Bool {
 }
 
 // No set within the allowance revives more, and each one with fewer tools revives less.
-pub spec fn is_unbeatable(museum: Museum, tools: [Id], allowance: Int) -> Bool {
+spec fn is_unbeatable(museum: Museum, tools: [Id], allowance: Int) -> Bool {
   none_revives_more(museum, allowance, revives(museum, tools))
     and none_revives_more(museum, tools.size - 1, revives(museum, tools) - 1)
 }

@@ -1,7 +1,7 @@
 // The proofs that the search, which works with parts and codes, speaks for the museum's exhibits.
 part of shortlist
 
-pub proof fn more_finds_revive_more(museum: Museum, fewer: [Id], more: [Id]) {
+proof fn more_finds_revive_more(museum: Museum, fewer: [Id], more: [Id]) {
   require every id in fewer { more.has(id) }
   claim revives(museum, fewer) <= revives(museum, more)
 
