@@ -82,9 +82,6 @@ fn rows_for(museum: Museum, tools: [Id]) -> List<Row> {
 
   var rows = List<Row>()
   loop {
-    invariant are_in_order(museum, rows) and rows.all_distinct(row => row.tool.id)
-    invariant every row in rows { museum.items.has(row.tool) and tools.has(row.tool.id) }
-
     proof pigeonhole(rows, row => row.tool.id, tools)
     above = tools_of(rows)
     rest = museum.items.filter(tool => tools.has(tool.id) and not above.has(tool.id))

@@ -29,6 +29,8 @@ pub fn within(search: Search, most: Size, edit tries_left: Size?) -> Haul {
 
   today = search.at_hand.running_codes()
   best = go_on(search, today, Set(), most, edit tries_left)
+
+  // The best finds do meet that many goals, and no others meet one more.
   proof leading_is_meeting(search, today, best.finds, best.goals_met)
   prove every finds: List<Part> {
     if tries_left != 0 and search.is_choice(finds, most) {

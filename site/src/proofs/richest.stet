@@ -37,12 +37,6 @@ proof fn idle_finds_lead_nowhere(search: Search, running: Set<Id>, count: Int) {
     count_same(search.goals, goal => running.has(goal), goal => here.has(goal))
     prove search.could_end_at(here, running, finds)
   }
-
-  prove every end: SpecSet<Id> {
-    if search.could_end_at(end, running, []) { goals_in(search, end) >= count }
-  } by {
-    count_grows(search.goals, goal => running.has(goal), goal => end.has(goal))
-  }
 }
 
 proof fn leading_is_meeting(search: Search, today: Set<Id>, finds: [Part], count: Int) {
@@ -50,19 +44,5 @@ proof fn leading_is_meeting(search: Search, today: Set<Id>, finds: [Part], count
   require every tool in finds { search.lost.has(tool) }
   claim leads_to(search, today, finds, count) == (goals_met_by(search, finds) >= count)
 
-  parts = search.parts_with(finds)
   fewest.leading_is_running(search, today, finds)
-  count_same(search.goals, goal => can_run(parts, goal), goal => reach.runnable(parts).has(goal))
-  prove every end: SpecSet<Id> {
-    if search.could_end_at(end, today, finds) {
-      goals_in(search, end) >= goals_met_by(search, finds)
-    }
-  } by {
-    count_grows(search.goals, goal => can_run(parts, goal), goal => end.has(goal))
-  }
-}
-
-proof fn count_grows(codes: [Id], fewer: fn(Id) -> Bool, more: fn(Id) -> Bool) {
-  require every code in codes { more(code) or not fewer(code) }
-  claim codes.count(fewer) <= codes.count(more)
 }

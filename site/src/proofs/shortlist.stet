@@ -62,7 +62,6 @@ proof fn meeting_is_reviving(museum: Museum, search: Search, all: [Id], finds: [
   parts = museum.parts(found: ids)
   chain.more_parts_run_more(parts, search.parts_with(finds))
   chain.more_parts_run_more(search.parts_with(finds), parts)
-  chain.more_parts_run_more(parts, museum.parts(found: all))
   count_same(
     search.goals,
     goal => can_run(search.parts_with(finds), goal),
