@@ -57,8 +57,10 @@ test "a shortlist is sound whichever machines work, and however the items are li
 }
 
 test "so it is wherever the search is cut short" (seed: u32, limit: u8) {
+  set_time_limit(120s)
+
   museum = thicket(seed, 20)
-  check_floors(museum, lists_for(museum, limit: Int(limit)))
+  for tries in [limit, limit / 16] { check_floors(museum, lists_for(museum, limit: Int(tries))) }
 }
 
 test "a search that's cut short builds on the best pair" {
