@@ -33,16 +33,19 @@ collection. It's written in Stet, whose pages are experimental, and has only bee
 
 1. **A plan is a set of lost tools, within an allowance of 1 to 6 finds, that together revive the most
    dark exhibits.** Of such sets it has the fewest tools, and every computer chooses the same one. It
-   has no tool that you've given up on. The address keeps the allowance, and a missing or bad one is 2.
+   has no tool that you've given up on. The address keeps the allowance, also while you visit the other
+   screens, and a missing or bad one means 2.
 2. **Each row names just the exhibits that its tool adds to the rows above.** The next row is, of the
    plan's tools that could be used by then, the one that adds most. Ties go by the catalogue's order,
    as they do in Most wanted. The other dark exhibits are *Out of reach* if finding every tool that you
    haven't given up on wouldn't run them.
-3. **The search for three or more finds is cut short at 10,000 tries for each allowance,** where a try
-   adds one find to a set. There's no limit with an allowance of 1 or 2, or with 12 lost tools or
-   fewer. A plan that was cut short adds “A better plan may exist.” Its counts are still exact, and it
-   has no spare tool. It never revives fewer than a smaller allowance's plan, or than spending the
-   allowance from the top of Most wanted, skipping what's given up.
+3. **A search is cut short at 10,000 tries,** each of which adds one find to a set. There's no limit
+   with an allowance of 1 or 2, or with at most 12 lost tools that aren't given up. A plan that was
+   cut short adds “A better plan may exist.”, even if it's empty. It's the best of what the search had
+   found, the top of Most wanted (skipping what's given up), and the two next smaller allowances' plans
+   with one or two more finds, which get 10,000 tries each. So it never revives fewer than those. Its
+   counts are still exact, and it has no spare tool. Only this screen works out a plan. Of 13 full
+   collections that were built to be slow, the worst took about 0.7 s in Chromium.
 4. **Giving up on a tool changes no score, rank or verdict.** The mark can be undone, and survives
    reloads, downloads and edits. It goes when the item stops being a lost tool, and a file's mark on
    any other item is dropped. Earlier saves and downloads open with nothing given up.
@@ -55,6 +58,8 @@ collection. It's written in Stet, whose pages are experimental, and has only bee
   through the steps. Underneath is what the item needs, and what it would bring back or keeps alive.
 - **A broken chain** shows its gap, and has a tab for each find that would mend it.
 - **Most wanted** ranks the lost tools. Pick one, press *Mark as found*, and see the screens light up.
+- **Search plan** chooses several tools to hunt for together, and *Mark these as found* marks them all
+  as one change. To keep a lost tool out of every plan, center it and press *Give up on it*.
 - ***Add*** lists an item of your own. A language or machine that you name is added with it. *Cancel*
   drops what you've entered, while Escape, Back and a reload ask first.
 - The collection is kept in the browser. The folder button downloads it, opens another or starts an
@@ -94,14 +99,24 @@ states apart from its code.
 7. **The catalogue changes just as asked.** No entry refers to a language or machine that isn't
    listed. A refused form changes nothing. A saved one lists the entry as it was typed, replaces only
    the item that it opened on, and adds nothing else but languages and machines that are gone.
-   Marking an item as lost or found changes just that mark. *Remove* takes only the item that the form
-   opened on, and only if that hasn't changed since. (museum.stet and draft.stet)
+   Marking an item as lost, found or given up changes just that mark, except that a tool that's found
+   is no longer given up. An edited tool stays given up if it stays lost. *Remove* takes only the item
+   that the form opened on, and only if that hasn't changed since. (museum.stet and draft.stet)
 8. **The form and a file are held to the same rules.** Neither brings in a name that's blank, too
-   long or like another item's, a translator from a code into itself, or an exhibit or language that's
-   marked as lost. That goes for the languages and machines that a form adds too.
+   long or like another item's, a translator from a code into itself, an exhibit or language that's
+   marked as lost, or anything but a lost tool that's marked as given up. That goes for the languages
+   and machines that a form adds too.
    A collection that's been read from a file is refused for nothing else. All its items are kept, and
    lose only those marks and the spaces around a name or a note. (intake.stet, naming.stet and
    draft.stet)
+9. **A plan is the best, unless its search was cut short.** No set of lost tools that aren't given up
+   revives more within the allowance, or as many with fewer tools. The search is never cut short with
+   an allowance of 1 or 2, or at most 12 lost tools. Any plan stays within the allowance, has only lost
+   tools that aren't given up, and has none that's spare. It revives at least as many as a smaller
+   allowance's, and as the top of the ranking. (shortlist.stet and richest.stet)
+10. **Marking a plan's tools as found, row by row, revives exactly the exhibits that each row names.**
+    Each tool has one row, and could be used once those above are found. The lists of what the plan
+    would revive, what other finds could, and what's out of reach are exact. (plan.stet)
 
 The proofs stop at the values that those files work out. They don't cover the views or
 collection.stet, which passes the values between them, and they don't say that a call ends or never
@@ -115,14 +130,15 @@ panics. So these are only tested:
 - Which spellings count as the same name, or as blank. The claims share that with the code.
 - That a field which is left alone keeps its code, even among names that look alike.
 - That a search which was cut short says so.
+- That a plan's next row is the one that adds most, how ties are broken, and that there always is one.
 - That the latest unreadable save is kept and handed back unchanged. It's proved only that *Discard
   it* erases nothing without a yes. (app.stet)
 - That tools which tie are ranked in the catalogue's order, and which sets of finds get a tab.
 - All that's drawn and worded, and Undo, saving, downloads, reading JSON and two tabs at once.
 
-Scores, advice, stacks, gaps and what an item brings back are also compared with by_hand.tests, a
-model that calls none of the page's functions. Its generated museums have six codes, up to three
-working machines, and shuffled ids and items.
+Scores, advice, plans, stacks, gaps and what an item brings back are also compared with by_hand.tests,
+a model that calls none of the page's functions. Its generated museums have six codes, up to three
+working machines, and shuffled ids and items. Plans are also tried on museums with up to 20 lost tools.
 
 Whenever a file or the browser's saved collection is read, it's checked at run time for more than
 500 items, a repeated id, or a reference to something that isn't listed.
@@ -151,6 +167,7 @@ Whenever a file or the browser's saved collection is read, it's checked at run t
 It uses the starter's look, data_table, zoomable, undo, uploads, icons, dialog, toasts, tabs, tooltips
 and combobox. These were left:
 
+- data_table for the plan's rows, since they're a numbered list whose order mustn't be changed.
 - tree_view, since the brief asks for the chain as blocks, and the catalogue is flat.
 - panes, since the page scrolls as one document, and becomes a single column on a phone.
 - menus, since the collection's commands need a drop zone and room for a message, so they're a dialog.
