@@ -187,7 +187,9 @@ test "a huge file is refused without hanging the page" {
 
   items = List.filled_by(200_000, id => Item { id, name: "{id}", role: :language })
   tab = open_tab("/")
-  drop(tab, helpers.file_of(items))
+
+  // With this field spelled out, the file would be over 20 MB, and wouldn't be read at all.
+  drop(tab, helpers.file_of(items).replace(`,"is_given_up":false`, ""))
   expect tab.has_text(role(:alert), "A collection can hold up to 500 items.")
 }
 
