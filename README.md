@@ -50,6 +50,20 @@ collection. It's written in Stet, whose pages are experimental, and has only bee
    reloads, downloads and edits. It goes when the item stops being a lost tool, and a file's mark on
    any other item is dropped. Earlier saves and downloads open with nothing given up.
 
+## Merging a language
+
+1. **A merge takes a language out of the catalogue, and every entry that named it names the chosen
+   one in its place.** That's another listed language, or a machine's code. The merged language's note
+   goes at the end of the chosen one's, after a space if both have one. Nothing else changes, nothing
+   is added, and one Undo takes it all back.
+2. **A merge that's refused or canceled changes nothing.** A blank or unlisted name is refused, and so
+   is the language's own, an exhibit's or a tool's. So is any merge of a language that another tab has
+   changed or removed since the question opened. A refusal says why, and leaves the question open.
+3. **Two codes can't be merged while a translator turns one into the other,** as Aesop turns Fable into
+   Quill. The ticket doesn't list this refusal. But the merge would leave a translator from a code into
+   itself, which rule 8 keeps out, and a download of the collection wouldn't open again. The refusal
+   names the translators, which can be edited or removed first.
+
 ## Using it
 
 - **The screens along the top** are the exhibits, and those that can be run are lit.
