@@ -172,3 +172,23 @@ pub fn Item.mentions(self, code: Id) -> Bool {
     :language | :machine => false
   }
 }
+
+// The same role, with the code `chosen` in every field that had the code `merged`.
+pub fn Role.redirected(self, merged: Id, chosen: Id) -> Role {
+  match self {
+    :exhibit(exhibit) =>
+      :exhibit(Exhibit { ..exhibit, written_in: redirect(exhibit.written_in, merged, chosen) })
+    :translator(tool) => :translator(Translator {
+      from: redirect(tool.from, merged, chosen),
+      to: redirect(tool.to, merged, chosen),
+      written_in: redirect(tool.written_in, merged, chosen),
+    })
+    :emulator(tool) => :emulator(Emulator {
+      imitates: redirect(tool.imitates, merged, chosen),
+      written_in: redirect(tool.written_in, merged, chosen),
+    })
+    :language | :machine => self
+  }
+}
+
+fn redirect(code: Id, merged: Id, chosen: Id) -> Id { if code == merged { chosen } else { code } }

@@ -1,7 +1,7 @@
 // The catalogue, and the ways to change it.
 import json { Json }
 import ./chain { Id, Part, can_run }
-import ./item { Item, Kind }
+import ./item { Item, Kind, Role }
 
 // Every score is worked out again after each change. This limit keeps that quick, and stops a huge
 // file from hanging the page.
@@ -171,6 +171,67 @@ pub fn Museum.remove(edit self, entry: Item) {
   if not @items.has(entry) { fail Refusal.not_listed }
   if @items.any(other => other.mentions(entry.id)) { fail Refusal.still_mentioned }
   @items.retain(other => other.id != entry.id)
+}
+
+pub spec fn stand_in(code: Id, merged: Id, chosen: Id) -> Id {
+  if code == merged { chosen } else { code }
+}
+
+// Each field that named the code `merged` names `chosen`, and the role is otherwise the same.
+spec fn is_redirected(before: Role, after: Role, merged: Id, chosen: Id) -> Bool {
+  match (before, after) {
+    (:exhibit(was), :exhibit(now)) =>
+      now.written_in == stand_in(was.written_in, merged, chosen) and now.emblem == was.emblem
+    (:translator(was), :translator(now)) => now.from == stand_in(was.from, merged, chosen)
+      and now.to == stand_in(was.to, merged, chosen)
+      and now.written_in == stand_in(was.written_in, merged, chosen)
+    (:emulator(was), :emulator(now)) => now.imitates == stand_in(was.imitates, merged, chosen)
+      and now.written_in == stand_in(was.written_in, merged, chosen)
+    (:language, :language) | (:machine, :machine) => true
+    else => false
+  }
+}
+
+// All that a merge does to an item that remains.
+spec fn is_carried_over(before: Item, after: Item, language: Item, chosen: Id) -> Bool {
+  after == Item { ..before, role: after.role, note: after.note }
+    and is_redirected(before.role, after.role, language.id, chosen)
+    and if before.id != chosen or language.note.is_blank() {
+      after.note == before.note
+    } else if before.note.is_blank() {
+      after.note == language.note
+    } else {
+      after.note == "{before.note} {language.note}"
+    }
+}
+
+// The language is gone, and the other items are carried over in their order.
+pub spec fn is_merged(before: Museum, after: Museum, language: Item, chosen: Id) -> Bool {
+  remaining = before.items.filter(entry => entry.id != language.id)
+  after.items.size == remaining.size
+    and every at, entry in remaining { is_carried_over(entry, after.items[at], language, chosen) }
+}
+
+pub fn Museum.merge(edit self, language: Item, chosen: Item) {
+  require @items.has(language) and language.role is :language
+  require @items.has(chosen) and chosen.kind().is_code() and chosen.id != language.id
+  claim is_merged(old self, self, language, chosen.id)
+
+  @items = @items
+    .filter(entry => entry.id != language.id)
+    .map(entry => carried_over(entry, language, chosen.id))
+}
+
+fn carried_over(entry: Item, language: Item, chosen: Id) -> Item {
+  Item {
+    ..entry,
+    role: entry.role.redirected(language.id, chosen),
+    note: if entry.id == chosen { joined(entry.note, language.note) } else { entry.note },
+  }
+}
+
+fn joined(note: Str, addition: Str) -> Text {
+  if addition.is_blank() { note } else if note.is_blank() { addition } else { "{note} {addition}" }
 }
 
 // Marking items as found leaves just the parts that supposing them found did.

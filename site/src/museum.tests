@@ -1,4 +1,5 @@
-import ./item { Emulator, Exhibit }
+import ./helpers { named }
+import ./item { Emulator, Exhibit, Translator }
 import ./sample
 
 const quill = Item { id: 1, name: "Quill", role: :language }
@@ -57,4 +58,41 @@ test "only a lost tool can be given up, and marking it as lost again leaves it s
   museum.set_lost(museum.items.map(entry => entry.id), true)
   expect museum.items.filter(entry => entry.is_given_up).map(entry => entry.id)
     == [35, 36, 37, 38, 39, 42, 43]
+}
+
+test "a merged language gives way to the chosen code in every field, and the rest stays" {
+  before = sample.collection()
+  var museum = copy before
+  museum.merge(named(before, "Ouro"), named(before, "Wren"))
+  expect museum.items.map(entry => entry.id)
+    == before.items.map(entry => entry.id).filter(id => id != 11)
+  expect museum.items.filter(entry => not before.items.has(entry)) == [
+    Item { ..before.item(2), note: "{before.item(2).note} {before.item(11).note}" },
+    Item { ..before.item(23), role: :exhibit(Exhibit { written_in: 2, emblem: :eye }) },
+    Item { ..before.item(24), role: :exhibit(Exhibit { written_in: 2, emblem: :flower }) },
+    Item { ..before.item(32), role: :translator(Translator { from: 2, to: 3, written_in: 2 }) },
+    Item { ..before.item(36), role: :translator(Translator { from: 2, to: 7, written_in: 7 }) },
+    Item { ..before.item(38), role: :translator(Translator { from: 2, to: 1, written_in: 2 }) },
+  ]
+
+  museum.merge(named(museum, "Slate"), named(museum, "Loom"))
+  expect named(museum, "Plainsong").role
+    == :translator(Translator { from: 10, to: 9, written_in: 9 })
+  expect named(museum, "Paper Heron").role == :emulator(Emulator { imitates: 3, written_in: 9 })
+}
+
+test "a merge only puts a space between two notes" {
+  (kept, added, both) = each(
+    ("Old.", "New.", "Old. New."),
+    ("Old.", "", "Old."),
+    ("", "New.", "New."),
+    ("", "", ""),
+    ("Old.", " ", "Old."),
+    (" ", "New.", "New."),
+  )
+  var museum = small()
+  museum.put(Item { ..quill, note: kept })
+  museum.put(Item { id: 3, name: "Quil", role: :language, note: added })
+  museum.merge(museum.item(3), museum.item(1))
+  expect museum.items == [Item { ..quill, note: both }, almanac]
 }
