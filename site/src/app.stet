@@ -9,6 +9,7 @@ import ./collection
 import ./editor { Editor }
 import ./gallery { Gallery }
 import ./masthead { Masthead }
+import ./merger { Merger }
 import ./planner { Planner }
 import ./salvage { Salvage }
 import ./unreadable
@@ -37,6 +38,7 @@ view Page() {
       <MostWanted/>
     </main>
     <Editor/>
+    <Merger/>
     <dialog.ConfirmDialog/>
     <toasts.ToastList/>
     <tooltips.Tooltips/>

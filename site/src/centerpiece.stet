@@ -7,6 +7,7 @@ import ./collection
 import ./editor
 import ./item { Item }
 import ./labels { GivenUpBadge, StandingBadge }
+import ./merger
 import ./prospect
 import ./relations { Relations }
 import ./symbols { ItemIcon }
@@ -37,6 +38,9 @@ view Placard(subject: Item) {
     <GivenUpBadge entry={subject}/>
     <div class="actions">
       <button class="ghost" on.click={editor.open(subject)}>"Edit"</button>
+      if subject.role is :language {
+        <button class="ghost" on.click={merger.open(subject)}>"Merge into…"</button>
+      }
       if subject.is_lost_tool() { <GiveUpButton subject={subject}/> }
       if subject.kind().can_be_lost() { <LostButton subject={subject}/> }
     </div>

@@ -6,12 +6,14 @@ import widgets/toasts
 import ./chain { Id }
 import ./draft { EntryDraft }
 import ./item { Item }
+import ./merging
 import ./museum { Museum }
 import ./news
 import ./ranking
 import ./sample
 import ./shortlist
 import ./unreadable
+import ./wording
 
 var history = undo.History<Museum>.new(max_steps: 100)
 
@@ -66,6 +68,12 @@ pub fn save(entry: EntryDraft) -> Id { change(it => entry.save(edit it)) }
 pub fn remove(entry: Item) {
   change(it => it.remove(entry))
   toasts.show("{entry.name} was removed. Undo brings it back.")
+}
+
+pub fn merge(language: Item, typed: Str) -> Id {
+  chosen = change(it => merging.merge(edit it, language, typed))
+  toasts.show("{language.name} was merged into {wording.code(@current, chosen)}.")
+  chosen
 }
 
 pub fn replace(next: Museum) {

@@ -107,7 +107,20 @@ view KindChoice(edit kind: Kind) {
 view Fields(edit entry: EntryDraft) {
   <label>"Name" <input autofocus autocomplete="off" value={edit @entry.name}/></label>
   for field in @entry.fields() {
-    <CodeField field={field} typed={@entry.typed(field)} on.input={@entry.codes[field] = value}/>
+    <CodeField
+      id="code-{field.name}"
+      label={field.label}
+      placeholder={
+        if field == :imitates {
+          "A machine, listed or new"
+        } else {
+          "A language or a machine's code, listed or new"
+        }
+      }
+      choices={field.choices(collection.current)}
+      typed={@entry.typed(field)}
+      on.input={@entry.codes[field] = value}
+    />
   }
   if @entry.kind == :exhibit { <EmblemChoice emblem={edit @entry.emblem}/> }
   if @entry.kind.can_be_lost() {
@@ -121,20 +134,21 @@ view Fields(edit entry: EntryDraft) {
   </label>
 }
 
-view CodeField(field: Field, typed: Str, on.input: Text) {
-  live matches = field.choices(collection.current).filter(name => text_search.contains(name, typed))
+pub view CodeField(
+  id: HtmlName,
+  label: Str,
+  placeholder: Str,
+  choices: [Text],
+  typed: Str,
+  on.input: Text,
+) {
+  live matches = choices.filter(name => text_search.contains(name, typed))
 
   <div class="code-field">
-    <label for="code-{field.name}">{field.label}</label>
+    <label for={id}>{label}</label>
     <combobox.Combobox
-      id="code-{field.name}"
-      placeholder={
-        if field == :imitates {
-          "A machine, listed or new"
-        } else {
-          "A language or a machine's code, listed or new"
-        }
-      }
+      id={id}
+      placeholder={placeholder}
       text={typed}
       options={@matches}
       no_options=""

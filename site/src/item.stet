@@ -191,4 +191,6 @@ pub fn Role.redirected(self, merged: Id, chosen: Id) -> Role {
   }
 }
 
-fn redirect(code: Id, merged: Id, chosen: Id) -> Id { if code == merged { chosen } else { code } }
+fn redirect(code: Id, merged: Id, chosen: Id) -> Id {
+  if code == merged { chosen } else { code }
+}
