@@ -1,12 +1,16 @@
 // When a language that was listed twice may be merged into the code that the curator names.
 import unicode
-import ./chain { Id }
+import ./chain { Id, Part, can_run }
 import ./draft
 import ./intake { Problem, makes_sense }
 import ./item { Item }
-import ./museum { Museum, is_merged }
+import ./museum { Museum, is_carried_over, is_merged, stand_in }
 import ./naming
+import ./ranking { is_lit }
+import ./reach
 import ./wording
+
+part proofs/merging
 
 // Whether this is a translator from one of the two codes into the other.
 spec fn turns_one_into_other(entry: Item, one: Id, other: Id) -> Bool {
@@ -35,10 +39,9 @@ pub fn merge(edit museum: Museum, language: Item, typed: Str) -> Id {
     named?.id == result and is_merged(old museum, museum, language, result)
   }
 
-  // Just one item goes, and nothing is left pointing at it.
-  claim if succeeds { museum.items.size == (old museum).items.size - 1 }
-  claim if succeeds {
-    every entry in museum.items { entry.id != language.id and not entry.mentions(language.id) }
+  // No exhibit goes dark.
+  claim every entry in (old museum).items {
+    if is_lit(entry, old museum) { museum.get(entry.id) is some(it) and is_lit(it, museum) }
   }
 
   // A collection that met a file's rules still does.
@@ -55,6 +58,8 @@ pub fn merge(edit museum: Museum, language: Item, typed: Str) -> Id {
 
   check_translators(museum, language, chosen.id)
   museum.merge(language, chosen)
+  proof merging_darkens_nothing(old museum, museum, language, chosen.id)
+  proof merging_spoils_nothing(old museum, museum, language, chosen)
   chosen.id
 }
 
@@ -76,6 +81,8 @@ fn code_named(museum: Museum, name: Str) -> Item {
 // Neither the form nor a file takes a translator from a code into itself, so a merge can't make
 // one.
 fn check_translators(museum: Museum, language: Item, chosen: Id) {
+  claim fails == any entry in museum.items { turns_one_into_other(entry, language.id, chosen) }
+
   between = museum.items.filter(entry => {
     entry.role is :translator(tool)
       and ((tool.from, tool.to) == (language.id, chosen)

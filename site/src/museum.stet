@@ -193,7 +193,7 @@ spec fn is_redirected(before: Role, after: Role, merged: Id, chosen: Id) -> Bool
 }
 
 // All that a merge does to an item that remains.
-spec fn is_carried_over(before: Item, after: Item, language: Item, chosen: Id) -> Bool {
+pub spec fn is_carried_over(before: Item, after: Item, language: Item, chosen: Id) -> Bool {
   after == Item { ..before, role: after.role, note: after.note }
     and is_redirected(before.role, after.role, language.id, chosen)
     and if before.id != chosen or language.note.is_blank() {
@@ -213,16 +213,38 @@ pub spec fn is_merged(before: Museum, after: Museum, language: Item, chosen: Id)
 }
 
 pub fn Museum.merge(edit self, language: Item, chosen: Item) {
-  require @items.has(language) and language.role is :language
-  require @items.has(chosen) and chosen.kind().is_code() and chosen.id != language.id
+  proved require @items.has(language) and language.role is :language
+  proved require @items.has(chosen) and chosen.kind().is_code() and chosen.id != language.id
   claim is_merged(old self, self, language, chosen.id)
 
-  @items = @items
-    .filter(entry => entry.id != language.id)
-    .map(entry => carried_over(entry, language, chosen.id))
+  // Just one item goes, and nothing is left pointing at it.
+  claim @items.size == old @items.size - 1
+  claim every entry in @items { entry.id != language.id and not entry.mentions(language.id) }
+
+  remaining = @items.filter(entry => entry.id != language.id)
+  merged = remaining.map(entry => carried_over(entry, language, chosen.id))
+
+  // The codes that remain are all still listed.
+  prove every entry in remaining {
+    any other in merged { other.id == entry.id and other.kind() == entry.kind() }
+  }
+
+  prove every code: Id {
+    if has_code(@items, code) { has_code(merged, stand_in(code, language.id, chosen.id)) }
+  }
+
+  prove every code: Id {
+    if has_machine(@items, code) { code != language.id and has_machine(merged, code) }
+  }
+
+  prove every entry in remaining { fits(carried_over(entry, language, chosen.id), merged) }
+
+  @items = merged
 }
 
 fn carried_over(entry: Item, language: Item, chosen: Id) -> Item {
+  claim is_carried_over(entry, result, language, chosen)
+
   Item {
     ..entry,
     role: entry.role.redirected(language.id, chosen),

@@ -104,3 +104,13 @@ pub proof fn sound_newcomers_spoil_no_name(before: [Item], after: [Item]) {
   require every entry in after { before.has(entry) or is_sound(entry, after) }
   claim if are_sound(before) { are_sound(after) }
 }
+
+pub proof fn kept_names_stay_sound(before: [Item], after: [Item]) {
+  require every now in after {
+    any was in before {
+      was.id == now.id and was.name == now.name and was.kind() == now.kind()
+    }
+  }
+
+  claim if are_sound(before) { are_sound(after) }
+}
