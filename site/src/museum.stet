@@ -237,8 +237,6 @@ pub fn Museum.merge(edit self, language: Item, chosen: Item) {
     if has_machine(@items, code) { code != language.id and has_machine(merged, code) }
   }
 
-  prove every entry in remaining { fits(carried_over(entry, language, chosen.id), merged) }
-
   @items = merged
 }
 

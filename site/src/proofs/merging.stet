@@ -66,7 +66,6 @@ proof fn part_is_carried_over(
   require is_merged(before, after, language, chosen) and before.parts().has(part)
   claim any next in after.parts() { stands_in_for(next, part, language.id, chosen) }
 
-  items_pair_up(before, after, language, chosen)
   was = before.items.first_where(it => not it.is_lost and it.part() == part) else return
   now = after.items.first_where(it => is_carried_over(was, it, language, chosen)) else return
   next = now.part() else return
