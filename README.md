@@ -76,6 +76,8 @@ collection. It's written in Stet, whose pages are experimental, and has only bee
   as one change. To keep a lost tool out of every plan, center it and press *Give up on it*.
 - ***Add*** lists an item of your own. A language or machine that you name is added with it. *Cancel*
   drops what you've entered, while Escape, Back and a reload ask first.
+- ***Merge into…***, on a centered language, is for one that was listed twice. It offers the names that
+  *Written in* does, except the language's own. *Cancel* or Escape closes it without a question.
 - The collection is kept in the browser. The folder button downloads it, opens another or starts an
   empty one. Undo reaches back 100 changes, until you reload or another tab makes one. If the browser
   can't save a change, the page says so, and asks before it's closed or reloaded.
@@ -131,6 +133,11 @@ states apart from its code.
 10. **Marking a plan's tools as found, row by row, revives exactly the exhibits that each row names.**
     Each tool has one row, and could be used once those above are found. The lists of what the plan
     would revive, what other finds could, and what's out of reach are exact. (plan.stet)
+11. **After a merge, every entry that named the merged language names the chosen one in its place.**
+    Only that language goes. The other items keep their order and all else, apart from the one note.
+    A merge is refused for just the reasons given above, or because the item isn't a language, and
+    then the catalogue is as it was. No exhibit goes dark, and names and entries that met rule 8 still
+    do. (museum.stet and merging.stet)
 
 The proofs stop at the values that those files work out. They don't cover the views or
 collection.stet, which passes the values between them, and they don't say that a call ends or never
@@ -143,6 +150,7 @@ panics. So these are only tested:
   that it's refused if another tab has renamed one of the item's languages or machines.
 - Which spellings count as the same name, or as blank. The claims share that with the code.
 - That a field which is left alone keeps its code, even among names that look alike.
+- That canceling a merge changes nothing, which names it offers, and which reason a refusal gives.
 - That a search which was cut short says so.
 - That a plan's next row is the one that adds most, how ties are broken, and that there always is one.
 - That the latest unreadable save is kept and handed back unchanged. It's proved only that *Discard
@@ -153,6 +161,7 @@ panics. So these are only tested:
 Scores, advice, plans, stacks, gaps and what an item brings back are also compared with by_hand.tests,
 a model that calls none of the page's functions. Its generated museums have six codes, up to three
 working machines, and shuffled ids and items. Plans are also tried on museums with up to 20 lost tools.
+Merges are compared with retyping the language throughout a file.
 
 Whenever a file or the browser's saved collection is read, it's checked at run time for more than
 500 items, a repeated id, or a reference to something that isn't listed.
