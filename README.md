@@ -100,63 +100,68 @@ states apart from its code.
 3. **A lost tool's score is exact.** It counts just the exhibits that no chain can run today, and that
    some chain could run with that one tool added. Marking the tool as found makes just those run,
    and stops none. Every lost tool is ranked once, highest first. (ranking.stet and museum.stet)
-4. **The advice is right.** If single finds would make an item run, just those are named. Finds that
-   are said to be needed together are lost tools, are enough, and include none that's spare. No
-   smaller set would do, unless the search was cut short, and it never is where two finds would do or
+4. **The finds that are named for an item would make it run.** If one find is enough, every such tool
+   is named, and no other. If it takes several, they're all lost tools, and none is spare. No smaller
+   set would do, unless the search was cut short. It's never cut short where two finds would do, or
    at most 12 tools are lost. An item is only called beyond help if finding every lost tool wouldn't
    run it. (prospect.stet, fewest.stet and reach.stet)
-5. **What an item would bring back, or keeps alive, is exact,** for every kind of item. Its lists have
-   just the exhibits, codes and surviving tools that the imagined change would start or stop, apart
-   from the thing that's changed. No badge says that an item runs when it can't, or the other way
-   round. (impact.stet and standing.stet)
-6. **The reason given for a gap is true.** The code can't be run. If nothing is said to survive for
-   it, nothing does. If it's said not to start itself, a tool for it does wait for that same code,
-   directly or through other tools. (tower.stet)
+5. **What an item would bring back, or keeps alive, is exact,** for every kind of item. The page
+   imagines one change, such as finding or losing the item (see “Where the brief was silent”). It lists
+   just the exhibits, codes and surviving tools that would start or stop, apart from the thing that's
+   changed. No badge says that an item runs when it can't, or the other way round. (impact.stet and
+   standing.stet)
+6. **The reason given for a gap is true,** though it may not be the only one. The code at a gap can't
+   be run. If the page says that no tool survives for it, none does. If it says that the code can't
+   start itself, at least one tool for it needs that same code, directly or through other tools.
+   (tower.stet)
 7. **The catalogue changes just as asked.** No entry refers to a language or machine that isn't
-   listed. A refused form changes nothing. A saved one lists the entry as it was typed, replaces only
-   the item that it opened on, and adds nothing else but languages and machines that are gone.
+   listed. A refused form changes nothing. A saved one lists the entry as it was typed, and replaces
+   only the item that it opened on. Anything else that it adds is a language, or a machine that's gone.
    Marking an item as lost, found or given up changes just that mark, except that a tool that's found
    is no longer given up. An edited tool stays given up if it stays lost. *Remove* takes only the item
    that the form opened on, and only if that hasn't changed since. (museum.stet and draft.stet)
 8. **The form and a file are held to the same rules.** Neither brings in a name that's blank, too
    long or like another item's, a translator from a code into itself, an exhibit or language that's
    marked as lost, or anything but a lost tool that's marked as given up. That goes for the languages
-   and machines that a form adds too.
-   A collection that's been read from a file is refused for nothing else. All its items are kept, and
-   lose only those marks and the spaces around a name or a note. (intake.stet, naming.stet and
-   draft.stet)
+   and machines that a form adds too. Unless a file is damaged or too large, it's refused only for such
+   a name or translator. Otherwise all its items are kept, and lose only those marks and the spaces
+   around a name or a note. (intake.stet, naming.stet and draft.stet)
 9. **A plan is the best, unless its search was cut short.** No set of lost tools that aren't given up
    revives more within the allowance, or as many with fewer tools. The search is never cut short with
    an allowance of 1 or 2, or at most 12 lost tools. Any plan stays within the allowance, has only lost
    tools that aren't given up, and has none that's spare. It revives at least as many as a smaller
-   allowance's, and as the top of the ranking. (shortlist.stet and richest.stet)
+   allowance's plan. It also does as well as spending the allowance on the top of Most wanted, skipping
+   the tools that are given up. (shortlist.stet and richest.stet)
 10. **Marking a plan's tools as found, row by row, revives exactly the exhibits that each row names.**
     Each tool has one row, and could be used once those above are found. The lists of what the plan
     would revive, what other finds could, and what's out of reach are exact. (plan.stet)
 11. **After a merge, every entry that named the merged language names the chosen one in its place.**
     Only that language goes. The other items keep their order and all else, apart from the one note.
-    A merge is refused for just the reasons given above, or because the item isn't a language, and
-    then the catalogue is as it was. No exhibit goes dark, and names and entries that met rule 8 still
-    do. (museum.stet and merging.stet)
+    A merge is refused for just the reasons under “Merging a language”, or because the item isn't a
+    language, and then the catalogue is as it was. No exhibit goes dark, and a collection that met
+    rule 8 still does. (museum.stet and merging.stet)
 
-The proofs stop at the values that those files work out. They don't cover the views or
-collection.stet, which passes the values between them, and they don't say that a call ends or never
-panics. So these are only tested:
+The proofs cover the answers that those files work out. They don't cover how the page shows or saves
+them (the views and collection.stet), or say that the page never hangs or panics. These are only tested:
 
 - The tower's blocks: that they're the chain's steps, that every foot stands on an earlier block that
   gives its code, and that a broken chain shows at least one gap.
-- That the form accepts every sensible entry, and what it calls a language or machine that it adds.
+- That the form accepts every sensible entry, that it adds only the languages and machines which the
+  entry names, and what it calls them.
 - That the form opens with an item's own details, so that saving it untouched changes nothing, and
   that it's refused if another tab has renamed one of the item's languages or machines.
-- Which spellings count as the same name, or as blank. The claims share that with the code.
+- Which spellings count as the same name, or as blank. Rules 7, 8 and 11 take the code's word for that.
 - That a field which is left alone keeps its code, even among names that look alike.
 - That canceling a merge changes nothing, which names it offers, and which reason a refusal gives.
-- That a search which was cut short says so.
+- That the page says so when a search was cut short, and that tools which are given up don't count
+  toward the 12 in rule 9.
 - That a plan's next row is the one that adds most, how ties are broken, and that there always is one.
 - That the latest unreadable save is kept and handed back unchanged. It's proved only that *Discard
   it* erases nothing without a yes. (app.stet)
-- That tools which tie are ranked in the catalogue's order, and which sets of finds get a tab.
+- That tools which tie are ranked in the catalogue's order, which is the order in which they were
+  added, and which sets of finds get a tab.
 - All that's drawn and worded, and Undo, saving, downloads, reading JSON and two tabs at once.
+  REVIEWS.md has the bugs that are known in these. One lets Undo erase another tab's work.
 
 Scores, advice, plans, stacks, gaps and what an item brings back are also compared with by_hand.tests,
 a model that calls none of the page's functions. Its generated museums have six codes, up to three
