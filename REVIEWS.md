@@ -61,3 +61,56 @@ Nothing else was found.
 - Odd names, through a reload and a download. Names that end in “ code”.
 - Double clicks, Escape and Back over a form, 103 changes and then Undo, replacing a collection and
   getting it back, returning by Back after another tab's change, and storage that's blocked or unreadable.
+
+## 2027-01-08, second review, at 656cf5e
+
+Two more bugs were seen, in the built site in Chromium. Both are small, and need a save to have failed.
+Each was seen with the site's storage full, and again with cookies blocked. No wrong chain, score, plan
+or merge was seen.
+
+### Bugs
+
+1. **Once the warning about a failed save is dismissed, later changes fail without one.**
+   - *Input:* With storage full or blocked, add the exhibit Sundial, written in Slate. The page says
+     “Your changes couldn't be saved on this device.” Press *Dismiss*. Add Metronome in the same way,
+     and mark Clockwork Ghost as found.
+   - *Right answer:* The page says that those two weren't saved either. README.md has “If the browser
+     can't save a change, the page says so”.
+   - *What it did:* It showed 10 of 14 running, and no warning, even 20 seconds later. *Your collection*
+     still said “It's kept in this browser only.” A reload did ask first, and then showed 4 of 12.
+2. **After a save has failed, about every other press of Back does nothing.**
+   - *Input:* With storage full or blocked, add Sundial. Pick the screens of Tide Tables, Pocket Pond,
+     Star Almanac and Evensong. Press Back four times, two seconds apart.
+   - *Right answer:* Star Almanac, Pocket Pond, Tide Tables and Sundial, as when saving works. Centering
+     another item loses nothing, and no question was asked.
+   - *What it did:* Evensong, Star Almanac, Star Almanac and Pocket Pond. Opening a file with a 6 MB note
+     has the same effect. Over a half-filled form, the first Back also asked nothing and did nothing.
+
+### For the owner to decide
+
+These aren't counted as bugs, since each could be deliberate.
+
+- **A tab whose save has failed stops saving, once another tab has saved.** With storage full, add an
+  exhibit in tab A. Free the storage, add one in B, and add another in A. There's room, but neither of
+  A's is saved, and A doesn't show B's. A gives only the usual warning, which doesn't mention B.
+- **A misspelled machine can't be merged.** An exhibit written in “Wern code” adds the machine Wern,
+  which has no *Merge into…*. That's as the ticket asks, but its entries still have to be edited by hand.
+- **Different tools can get the same title on their blocks.** “Heron Autocoder stage 1” and “… stage 2”
+  both read “Heron Autocoder sta…”. Cyrillic is cut at ten letters, even on a wide block. The steps
+  have the whole names.
+
+### What else was tried
+
+Nothing else was found.
+
+- The ticket's cases 1 to 5 by touch, but for the download, at 390 × 760, 320 × 568 and 740 × 340, and
+  case 6's refusals. At the last size, one merge's message covers the next *Merge* for a few seconds.
+- 5,400 random steps with real clicks and keys, shared between two tabs. Nothing panicked, and the
+  tabs' tallies and rankings agreed whenever they were compared.
+- The catalogue's search, filters and pages, while another tab changed or emptied the collection.
+- Zooming, dragging and swiping a tower, 15 tabs of finds, dark mode, and serving from a subfolder.
+- Merging the look-alike names of an old save, and replacing a collection over an unreadable save.
+- Files in Latin-1, with a repeated key, nested 200,000 deep, or with a collection inside a note. Ids
+  of 0 and below, and names with markup or half a surrogate pair. A name that's just U+0000 is accepted.
+- Typing in a collection of 493 items, which took about 40 ms a key in the form.
+- Agreeing to “Leave without saving this entry?” after Back. The page moves, and the form stays open.
