@@ -1,5 +1,8 @@
 // What the page does once a save has failed.
+import json
 import test_tabs { BrowserTab, css, open_tab }
+import ./helpers { address_of, with_roads }
+import ./museum { Museum }
 
 with test_tabs
 
@@ -18,6 +21,76 @@ fn dismiss_all(tab: BrowserTab) {
   while tab.count("Dismiss") > 0 { tab.click("Dismiss") }
 }
 
+fn center(tab: BrowserTab, name: Str) {
+  tab.type("Center any item", name)
+  tab.press("enter")
+}
+
+fn stored(tab: BrowserTab) -> Museum? { json.try_decode<Museum>(try tab.stored(:local, "museum")) }
+
+fn downloaded(tab: BrowserTab) -> Museum {
+  tab.click("Your collection")
+  tab.click("Download")
+  tab.click("Close")
+  file = tab.downloads().last() else panic("nothing was downloaded")
+  json.try_decode<Museum>(file.text()) else panic("the download isn't a museum")
+}
+
+// Every way to change the collection.
+type Change =
+  | add
+  | annotate
+  | remove
+  | mark
+  | give_up
+  | mark_plan
+  | merge
+  | undo
+  | redo
+  | start_empty
+  | restore_sample
+  | open_file
+
+// Adds Hourglass, and leaves a step for Redo too, so that any Change can follow.
+fn begin_work(tab: BrowserTab) {
+  add_exhibit(tab, "Hourglass")
+  center(tab, "Clockwork Ghost")
+  tab.click("Give up on it")
+  tab.click("Undo")
+}
+
+fn make(tab: BrowserTab, change: Change) {
+  match change {
+    :add => add_exhibit(tab, "Abacus")
+    :annotate => {
+      tab.click("Edit")
+      tab.type("Note", "On loan.")
+      tab.click("Save")
+    }
+    :remove => for button in ["Edit", "Remove"] { tab.click(button) }
+    :mark => tab.click("Mark as found")
+    :give_up => tab.click("Give up on it")
+    :mark_plan => for button in ["Search plan", "Mark these as found"] { tab.click(button) }
+    :merge => {
+      center(tab, "Tally")
+      tab.click("Merge into…")
+      tab.type("Merge into", "Slate")
+      tab.press("enter")
+    }
+    :undo => tab.click("Undo")
+    :redo => tab.click("Redo")
+    :start_empty => for button in ["Your collection", "Start an empty one"] { tab.click(button) }
+    :restore_sample => for button in ["Your collection", "Restore the sample"] { tab.click(button) }
+    :open_file => {
+      tab.add_file("roads.json", "application/json", json.encode(with_roads([2])))
+      tab.click("Your collection")
+      tab.type(css("input[type=file]"), "roads.json")
+    }
+  }
+
+  if tab.is_visible("Replace") { tab.click("Replace") }
+}
+
 test "a second change that fails is warned of too, until everything is saved" {
   tab = open_tab("/")
   tab.set_storage_full(true)
@@ -32,4 +105,34 @@ test "a second change that fails is warned of too, until everything is saved" {
   expect not is_warning(tab)
   tab.reload()
   expect tab.browser_messages().is_empty() and tally(tab) == "10 of 14"
+}
+
+test "after any change, there's a warning just if what's on show isn't what's saved" {
+  set_time_limit(120s)
+
+  (change, was_full, is_full) = (each(Change.all), each(false, true), each(false, true))
+  tab = open_tab("/")
+  add_exhibit(tab, "Sundial")
+  tab.set_storage_full(was_full)
+  begin_work(tab)
+  before = downloaded(tab)
+  dismiss_all(tab)
+
+  tab.set_storage_full(is_full)
+  make(tab, change)
+  is_warned = is_warning(tab)
+  shown = downloaded(tab)
+  expect shown != before and is_warned == (stored(tab) != shown)
+  expect is_full or not is_warned
+}
+
+test "the warning is in sight wherever the page is scrolled to" {
+  tab = open_tab(address_of("Clockwork Ghost"))
+  tab.resize(320, 568)
+  tab.set_storage_full(true)
+  tab.click("Mark as found")
+  tab.scroll_by(css(".centerpiece h2"), 0.0, 1000.0)
+  warning = tab.bounding_box(css("[role=alert]", showing: "couldn't be saved"))
+  expect tab.bounding_box(css(".centerpiece h2")).y < 0.0
+  expect 0.0 <= warning.y and warning.y + warning.height < 568.0
 }
