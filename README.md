@@ -80,7 +80,8 @@ collection. It's written in Stet, whose pages are experimental, and has only bee
   *Written in* does, except the language's own. *Cancel* or Escape closes it without a question.
 - The collection is kept in the browser. The folder button downloads it, opens another or starts an
   empty one. Undo reaches back 100 changes, until you reload or another tab makes one. If the browser
-  can't save a change, the page says so, and asks before it's closed or reloaded.
+  can't save a change, a warning stays along the top until a later change saves everything, and the
+  page asks before it's closed or reloaded.
 
 ## The rules
 

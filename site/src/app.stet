@@ -13,6 +13,7 @@ import ./merger { Merger }
 import ./planner { Planner }
 import ./salvage { Salvage }
 import ./unreadable
+import ./unsaved { UnsavedWarning }
 import ./wanted { MostWanted }
 
 const config = site.Config { base: "./" }
@@ -22,6 +23,7 @@ claim before unreadable.erase() { dialog.confirm returned true }
 
 view Page() {
   <div class="page">
+    if collection.is_unsaved { <UnsavedWarning/> }
     <Masthead/>
     <Gallery/>
     if collection.has_unreadable { <Salvage/> }

@@ -38,7 +38,13 @@ pub view Archive(on.close) {
   <dialog.Dialog class="archive" aria-labelledby="archive-title" on.close={on.close()}>
     <div class="stack">
       <h2 id="archive-title">"Your collection"</h2>
-      <p>"It's kept in this browser only. Download it to keep a copy, or to give it to someone."</p>
+      <p>
+        if collection.is_unsaved {
+          "Its latest changes aren't saved. Download it to keep them."
+        } else {
+          "It's kept in this browser only. Download it to keep a copy, or to give it to someone."
+        }
+      </p>
       if @obstacle is some(reason) {
         <p class="alert warning">"As it stands, a download wouldn't open again. {reason}"</p>
       }

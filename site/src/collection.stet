@@ -18,9 +18,15 @@ import ./wording
 var history = undo.History<Museum>.new(max_steps: 100)
 
 // Undo mustn't erase what another tab has done.
-live saved = storage.slot("museum", sample.collection(), on.outside_change: @history.clear())
+live saved = storage.slot(
+  "museum",
+  sample.collection(),
+  shows_notice: false,
+  on.outside_change: @history.clear(),
+)
 
 pub live current: Museum = @saved.value
+pub live is_unsaved = @saved.has_failed
 pub live today = chain.assemble(@current.parts())
 pub live most_wanted = ranking.most_wanted(@current)
 pub live shortlists = shortlist.for_each_allowance(@current, @most_wanted)
@@ -39,7 +45,7 @@ pub live has_unreadable = @saved.is_unreadable or @has_copy
 pub live is_stand_in = @saved.is_unreadable and @saved.found is none
 
 // Once a save has failed, this page has the only copy.
-live leaving = router.hold_before_leaving(@saved.has_failed, "Leave without saving your changes?")
+live leaving = router.hold_before_leaving(@is_unsaved, "Leave without saving your changes?")
 
 // Centering another item loses nothing.
 task allow_moves_within_page {

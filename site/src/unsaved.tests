@@ -21,11 +21,6 @@ fn dismiss_all(tab: BrowserTab) {
   while tab.count("Dismiss") > 0 { tab.click("Dismiss") }
 }
 
-fn center(tab: BrowserTab, name: Str) {
-  tab.type("Center any item", name)
-  tab.press("enter")
-}
-
 fn stored(tab: BrowserTab) -> Museum? { json.try_decode<Museum>(try tab.stored(:local, "museum")) }
 
 fn downloaded(tab: BrowserTab) -> Museum {
@@ -51,10 +46,11 @@ type Change =
   | restore_sample
   | open_file
 
-// Adds Hourglass, and leaves a step for Redo too, so that any Change can follow.
+// Leaves a step for Undo and one for Redo, so that any Change can follow.
 fn begin_work(tab: BrowserTab) {
-  add_exhibit(tab, "Hourglass")
-  center(tab, "Clockwork Ghost")
+  tab.click(css(".wanted strong", text: "Plainsong"))
+  tab.click("Mark as found")
+  tab.click(css(".wanted strong", text: "Clockwork Ghost"))
   tab.click("Give up on it")
   tab.click("Undo")
 }
@@ -72,7 +68,8 @@ fn make(tab: BrowserTab, change: Change) {
     :give_up => tab.click("Give up on it")
     :mark_plan => for button in ["Search plan", "Mark these as found"] { tab.click(button) }
     :merge => {
-      center(tab, "Tally")
+      tab.type("Center any item", "Tally")
+      tab.press("enter")
       tab.click("Merge into…")
       tab.type("Merge into", "Slate")
       tab.press("enter")
@@ -112,7 +109,6 @@ test "after any change, there's a warning just if what's on show isn't what's sa
 
   (change, was_full, is_full) = (each(Change.all), each(false, true), each(false, true))
   tab = open_tab("/")
-  add_exhibit(tab, "Sundial")
   tab.set_storage_full(was_full)
   begin_work(tab)
   before = downloaded(tab)
@@ -135,4 +131,14 @@ test "the warning is in sight wherever the page is scrolled to" {
   warning = tab.bounding_box(css("[role=alert]", showing: "couldn't be saved"))
   expect tab.bounding_box(css(".centerpiece h2")).y < 0.0
   expect 0.0 <= warning.y and warning.y + warning.height < 568.0
+}
+
+test "the collection's dialog doesn't say that unsaved changes are kept" {
+  tab = open_tab(address_of("Clockwork Ghost"))
+  is_full = each(false, true)
+  tab.set_storage_full(is_full)
+  tab.click("Mark as found")
+  tab.click("Your collection")
+  expect tab.has_text(css(".archive"), "It's kept in this browser") != is_full
+  expect tab.has_text(css(".archive"), "Its latest changes aren't saved.") == is_full
 }
