@@ -1,7 +1,7 @@
 // What the page does once a save has failed.
 import json
-import test_tabs { BrowserTab, css, open_tab }
-import ./helpers { address_of, with_roads }
+import test_tabs { BrowserTab, css, open_tab, role }
+import ./helpers { address_of, names, with_roads }
 import ./museum { Museum }
 
 with test_tabs
@@ -141,4 +141,48 @@ test "the collection's dialog doesn't say that unsaved changes are kept" {
   tab.click("Your collection")
   expect tab.has_text(css(".archive"), "It's kept in this browser") != is_full
   expect tab.has_text(css(".archive"), "Its latest changes aren't saved.") == is_full
+}
+
+fn exhibits_added(museum: Museum) -> List<Text> { names(museum.of_kind(:exhibit)[12..]) }
+
+// The first tab can't save Hourglass, and then the second saves Sundial and Metronome.
+fn overtaken_tabs() -> (BrowserTab, BrowserTab) {
+  (first, second) = (open_tab("/"), open_tab("/"))
+  first.set_storage_full(true)
+  add_exhibit(first, "Hourglass")
+  first.set_storage_full(false)
+  add_exhibit(second, "Sundial")
+  add_exhibit(second, "Metronome")
+  (first, second)
+}
+
+fn shows_second_tabs_work(tab: BrowserTab) -> Bool {
+  tally(tab) == "6 of 14" and tab.texts(css(".lit"))[4..] == ["Sundial", "Metronome"]
+}
+
+test "after a failed save, Undo and Redo don't erase what another tab has saved" {
+  (first, second) = overtaken_tabs()
+  for (button, shown) in [("Undo", "4 of 12"), ("Redo", "5 of 13")] {
+    first.click(button)
+    expect shows_second_tabs_work(second) and shows_second_tabs_work(open_tab("/"))
+    expect tally(first) == shown
+  }
+}
+
+test "a tab that's been overtaken keeps its own collection, and saves nothing until it's reloaded" {
+  (first, second) = overtaken_tabs()
+  advice = "Your changes couldn't be saved, because another tab has saved. "
+    + "Download what you want to keep, by the folder button, and then reload."
+  expect tally(first) == "5 of 13" and first.texts(role(:alert)) == [advice]
+  add_exhibit(first, "Abacus")
+  expect tally(first) == "6 of 14" and first.texts(role(:alert)) == [advice]
+  expect exhibits_added(downloaded(first)) == ["Hourglass", "Abacus"]
+  make(first, :start_empty)
+  expect tally(first) == "0 of 0" and shows_second_tabs_work(second)
+
+  first.reload()
+  expect first.browser_messages() == ["Leave site?"]
+  expect shows_second_tabs_work(first) and not is_warning(first)
+  add_exhibit(first, "Abacus")
+  expect tally(first) == "7 of 15" and tally(second) == "7 of 15"
 }
