@@ -1,8 +1,11 @@
 // What the page does once a save has failed.
 import json
+import random
 import test_tabs { BrowserTab, css, open_tab, role }
-import ./helpers { address_of, names, with_roads }
+import ./helpers { address_of, named, names, with_roads }
+import ./item { Exhibit, Item }
 import ./museum { Museum }
+import ./sample
 
 with test_tabs
 
@@ -185,4 +188,135 @@ test "a tab that's been overtaken keeps its own collection, and saves nothing un
   expect shows_second_tabs_work(first) and not is_warning(first)
   add_exhibit(first, "Abacus")
   expect tally(first) == "7 of 15" and tally(second) == "7 of 15"
+}
+
+fn says_overtaken(tab: BrowserTab) -> Bool { tab.screen().contains("another tab has saved") }
+
+// Adds Sundial to what's stored, as another tab would. A frozen tab doesn't hear of that.
+fn save_elsewhere(tab: BrowserTab, is_heard: Bool) -> Museum {
+  var theirs = stored(tab) else sample.collection()
+  role = item.Role.exhibit(Exhibit { written_in: named(theirs, "Slate").id })
+  theirs.put(Item { id: 100, name: "Sundial", role })
+  tab.store(:local, "museum", json.encode(theirs), is_heard: is_heard)
+  theirs
+}
+
+test "once another tab has saved, no kind of change is saved over it, though each is shown" {
+  set_time_limit(120s)
+
+  (change, is_heard) = (each(Change.all), each(true, false))
+  tab = open_tab("/")
+  tab.set_storage_full(true)
+  begin_work(tab)
+  tab.set_storage_full(false)
+  before = downloaded(tab)
+  theirs = save_elsewhere(tab, is_heard)
+  make(tab, change)
+  expect stored(tab) == theirs and says_overtaken(tab)
+
+  shown = downloaded(tab)
+  expect shown != before and not names(shown.items).has("Sundial")
+}
+
+test "no kind of change erases a save that a frozen tab has missed" {
+  set_time_limit(120s)
+
+  tab = open_tab("/")
+  begin_work(tab)
+  _ = save_elsewhere(tab, false)
+  make(tab, each(Change.all))
+  expect stored(tab) is some(kept) and names(kept.items).has("Sundial")
+  expect tab.texts(css(".lit")).has("Sundial") and not is_warning(tab)
+}
+
+test "discarding an unreadable save doesn't erase what another tab has saved since" {
+  (has_failed, is_heard) = (each(true, false), each(true, false))
+  tab = open_tab(address_of("Clockwork Ghost"))
+  tab.click("Give up on it")
+  tab.store(:local, "museum", "rubbish")
+  tab.set_storage_full(has_failed)
+  if has_failed { tab.click("Mark as found") }
+  tab.set_storage_full(false)
+
+  tab.store(:local, "museum.unread", "rubbish", is_heard: is_heard)
+  theirs = save_elsewhere(tab, is_heard)
+  tab.click("Discard it")
+  tab.click("Discard")
+  expect stored(tab) == theirs and not tab.is_visible("Discard it")
+  expect says_overtaken(tab) == has_failed
+}
+
+test "a save that was undone still counts as another tab's, but clearing the storage doesn't" {
+  (first, second) = (open_tab(address_of("Clockwork Ghost")), open_tab(address_of("First Egg")))
+  first.click("Give up on it")
+  first.set_storage_full(true)
+  first.click("Look for it again")
+  first.set_storage_full(false)
+
+  is_cleared = each(true, false)
+  if is_cleared {
+    second.store(:local, "museum", none)
+  } else {
+    for button in ["Mark as found", "Undo"] { second.click(button) }
+  }
+
+  first.click("Mark as found")
+  expect tally(first) == "8 of 12" and is_warning(first) != is_cleared
+  expect tally(second) == if is_cleared { "8 of 12" } else { "4 of 12" }
+}
+
+type Step = add | undo | redo | start_over | fill | free | reload
+
+// What the ticket says of a tab, and the exhibits that it has ever shown.
+data Watched { is_unsaved: Bool = false, is_overtaken: Bool = false, seen: List<Text> = [] }
+
+fn exhibits_on_show(tab: BrowserTab) -> List<Text> { tab.texts(css(".gallery .name")) }
+
+fn exhibits_stored(tab: BrowserTab) -> List<Text> {
+  names((stored(tab) else sample.collection()).of_kind(:exhibit))
+}
+
+// Opening a tab is slow, so this takes a few long walks.
+test "whatever three tabs do, none erases what it hasn't shown, and each says if it's unsaved" {
+  set_time_limit(120s)
+
+  var rng = random.new(u32(each(0..6))), is_full = false, watched = List.filled(3, Watched {})
+  tabs = [open_tab("/"), open_tab("/"), open_tab("/")]
+  var steps = Step.all.flat_map(step => List.filled(if step is :add { 10 } else { 4 }, step))
+  rng.shuffle(edit steps)
+  for number, step in steps {
+    at = rng.below(3)
+    tab = tabs[at]
+    (shown, kept) = (exhibits_on_show(tab), exhibits_stored(tab))
+    text = tab.stored(:local, "museum")
+    watched[at].seen.extend(shown)
+    match step {
+      :add => add_exhibit(tab, "E{number}")
+      :undo => if tab.is_enabled("Undo") { tab.click("Undo") }
+      :redo => if tab.is_enabled("Redo") { tab.click("Redo") }
+      :start_over => if shown.size > 12 { make(tab, :restore_sample) }
+      :fill | :free => {
+        is_full = step is :fill
+        for it in tabs { it.set_storage_full(is_full) }
+      }
+      :reload => tab.reload()
+    }
+
+    expect kept.all(name => exhibits_stored(tab).has(name) or watched[at].seen.has(name))
+
+    has_saved = tab.stored(:local, "museum") != text
+    expect not (has_saved and watched[at].is_overtaken)
+    if step is :reload {
+      watched[at] = Watched {}
+    } else if exhibits_on_show(tab) != shown {
+      watched[at].is_unsaved = is_full or watched[at].is_overtaken
+    }
+
+    for other, it in tabs {
+      edit state = watched[other]
+      if has_saved and state.is_unsaved { state.is_overtaken = true }
+      expect is_warning(it) == state.is_unsaved and says_overtaken(it) == state.is_overtaken
+      expect state.is_unsaved or exhibits_on_show(it) == exhibits_stored(it)
+    }
+  }
 }
