@@ -28,6 +28,16 @@ collection. It's written in Stet, whose pages are experimental, and has only bee
    on show as it is. If a save becomes unreadable twice, only the latest is kept. If the browser has
    no room to copy it aside, changes can't be saved until it's discarded.
 4. **A browser that's killed can lose its last minute of changes.** A download is the backup.
+5. **While a change isn't saved, a warning stays along the top,** and can't be dismissed. The page asks
+   before it's closed or reloaded. The next change that there's room for saves everything.
+6. **If another tab saves meanwhile, the tab with unsaved changes saves nothing more until it's
+   reloaded.** Its warning says so. It goes on showing its own collection, which can be changed, undone
+   and downloaded. That holds even if the other tab undoes its change. Clearing the browser's storage
+   doesn't count as a save.
+7. **No tab erases a save that it has never shown.** A tab that has missed one, as a frozen tab can,
+   takes it in before its next change. Undo and Redo then have nothing to do, and replacing the
+   collection is refused once, with the reason. A browser has no lock on this storage, so if two tabs
+   save within a few milliseconds, one change may still be lost.
 
 ## The search plan
 
@@ -79,9 +89,7 @@ collection. It's written in Stet, whose pages are experimental, and has only bee
 - ***Merge into…***, on a centered language, is for one that was listed twice. It offers the names that
   *Written in* does, except the language's own. *Cancel* or Escape closes it without a question.
 - The collection is kept in the browser. The folder button downloads it, opens another or starts an
-  empty one. Undo reaches back 100 changes, until you reload or another tab makes one. If the browser
-  can't save a change, a warning stays along the top until a later change saves everything, and the
-  page asks before it's closed or reloaded.
+  empty one. Undo reaches back 100 changes, until you reload or the page takes in another tab's.
 
 ## The rules
 
@@ -161,8 +169,9 @@ them (the views and collection.stet), or say that the page never hangs or panics
   it* erases nothing without a yes. (app.stet)
 - That tools which tie are ranked in the catalogue's order, which is the order in which they were
   added, and which sets of finds get a tab.
-- All that's drawn and worded, and Undo, saving, downloads, reading JSON and two tabs at once.
-  REVIEWS.md has the bugs that are known in these. One lets Undo erase another tab's work.
+- That no tab erases another's save, and that an unsaved change has its warning. It's proved only that
+  the collection is saved in one place, after a look for another tab's save. (app.stet)
+- All that's drawn and worded, and Undo, saving, downloads and reading JSON.
 
 Scores, advice, plans, stacks, gaps and what an item brings back are also compared with by_hand.tests,
 a model that calls none of the page's functions. Its generated museums have six codes, up to three

@@ -20,7 +20,11 @@ pub view Archive(on.close) {
     skip if running
 
     if not await may_replace() { return }
-    collection.replace(next)
+    if not collection.replace(next) {
+      @problem = "Another tab has just changed the collection, so it wasn't replaced."
+      return
+    }
+
     address.center_nothing()
     await on.close()
   }

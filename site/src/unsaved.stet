@@ -1,6 +1,14 @@
 // The warning that what's on show isn't saved. It can't be dismissed, so no later change can fail
 // unnoticed.
+import ./collection
 
 pub view UnsavedWarning() {
-  <p class="alert danger unsaved" role="alert">"Your changes couldn't be saved on this device."</p>
+  <p class="alert danger unsaved" role="alert">
+    if collection.is_overtaken {
+      "Your changes couldn't be saved, because another tab has saved. "
+      "Download what you want to keep, by the folder button, and then reload."
+    } else {
+      "Your changes couldn't be saved on this device."
+    }
+  </p>
 }

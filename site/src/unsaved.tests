@@ -302,21 +302,36 @@ test "whatever three tabs do, none erases what it hasn't shown, and each says if
       :reload => tab.reload()
     }
 
-    expect kept.all(name => exhibits_stored(tab).has(name) or watched[at].seen.has(name))
+    now_kept = exhibits_stored(tab)
+    expect kept.all(name => now_kept.has(name) or watched[at].seen.has(name))
 
     has_saved = tab.stored(:local, "museum") != text
     expect not (has_saved and watched[at].is_overtaken)
     if step is :reload {
       watched[at] = Watched {}
     } else if exhibits_on_show(tab) != shown {
-      watched[at].is_unsaved = is_full or watched[at].is_overtaken
+      // Going back to just what's stored takes no room.
+      needs_room = text is none or exhibits_on_show(tab) != kept
+      watched[at].is_unsaved = watched[at].is_overtaken or (is_full and needs_room)
     }
 
     for other, it in tabs {
       edit state = watched[other]
       if has_saved and state.is_unsaved { state.is_overtaken = true }
       expect is_warning(it) == state.is_unsaved and says_overtaken(it) == state.is_overtaken
-      expect state.is_unsaved or exhibits_on_show(it) == exhibits_stored(it)
+      expect state.is_unsaved or exhibits_on_show(it) == now_kept
     }
   }
+}
+
+test "a frozen tab says why it didn't replace the collection, and does so when asked again" {
+  tab = open_tab("/")
+  _ = save_elsewhere(tab, false)
+  make(tab, :start_empty)
+  expect tab.texts(role(:alert))
+    == ["Another tab has just changed the collection, so it wasn't replaced."]
+  for button in ["Start an empty one", "Replace"] { tab.click(button) }
+  expect tally(tab) == "0 of 0"
+  tab.click("Undo")
+  expect tally(tab) == "5 of 13"
 }
