@@ -97,9 +97,9 @@ async function openTab(query) {
         await call("Input.dispatchMouseEvent", { type, ...point, button: "left", clickCount: 1 });
       }
     },
-    async back() {
+    async go(steps) {
       const { entries, currentIndex } = await call("Page.getNavigationHistory");
-      await call("Page.navigateToHistoryEntry", { entryId: entries[currentIndex - 1].id });
+      await call("Page.navigateToHistoryEntry", { entryId: entries[currentIndex + steps].id });
     },
     fillStorage: () => run(`
       for (let size = 1 << 22; size > 0; size >>= 1) {
@@ -112,11 +112,19 @@ async function openTab(query) {
 const centered = tab => () => tab.text(".centerpiece h2");
 const asked = () => questions.join();
 
-async function backAfterFailedSave() {
+// Marks Clockwork Ghost as found.
+async function openWithChange(isFull) {
   const tab = await openTab("?item=42");
-  await tab.fillStorage();
+  if (isFull) await tab.fillStorage();
   await tab.click("Mark as found");
-  await becomes(() => tab.text("[role=alert]"), "Your changes couldn't be saved on this device.");
+  await becomes(() => tab.text(".tally strong"), "8 of 12");
+  const warning = isFull ? "Your changes couldn't be saved on this device." : undefined;
+  await becomes(() => tab.text("[role=alert]"), warning);
+  return tab;
+}
+
+async function backAfterFailedSave() {
+  const tab = await openWithChange(true);
   for (const name of ["Tide Tables", "Pocket Pond", "Star Almanac", "Evensong"]) {
     await tab.click(name);
     await becomes(centered(tab), name);
@@ -124,7 +132,7 @@ async function backAfterFailedSave() {
 
   for (const name of ["Star Almanac", "Pocket Pond", "Tide Tables", "Clockwork Ghost"]) {
     await sleep(2000);
-    await tab.back();
+    await tab.go(-1);
     await becomes(centered(tab), name);
   }
 
@@ -134,8 +142,35 @@ async function backAfterFailedSave() {
   await becomes(asked, "beforeunload");
 }
 
+// Whether or not saving works, every press moves one step, and only a half-filled form asks.
+async function anyPresses(isFull) {
+  const tab = await openWithChange(isFull);
+  const trail = ["Clockwork Ghost", "Tide Tables", "Pocket Pond", "Star Almanac"];
+  for (const name of trail.slice(1)) {
+    await tab.click(name);
+    await becomes(centered(tab), name);
+  }
+
+  // This has each run of three presses, of Back or Forward.
+  let at = trail.length - 1;
+  for (const step of [-1, -1, -1, 1, -1, 1, 1, 1, -1, -1]) {
+    await tab.go(step);
+    await becomes(centered(tab), trail[at += step]);
+  }
+
+  assert.equal(asked(), "");
+  await tab.click("Add");
+  await becomes(() => tab.text("#editor-title"), "Add an exhibit");
+  await tab.call("Input.insertText", { text: "Sums" });
+  await tab.go(-1);
+  await becomes(asked, "Leave without saving this entry?");
+  await becomes(centered(tab), trail[at]);
+}
+
 try {
   await backAfterFailedSave();
+  await anyPresses(false);
+  await anyPresses(true);
 } finally {
   browser.kill();
   await once(browser, "close");

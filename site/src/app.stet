@@ -1,3 +1,4 @@
+import router
 import site
 import widgets/dialog
 import widgets/toasts
@@ -24,6 +25,9 @@ claim before unreadable.erase() { dialog.confirm returned true }
 // The collection is only saved in one place, and never without first looking for another tab's save.
 claim never uses Storage.set except [collection.keep, unreadable.erase]
 claim before collection.keep(_) { collection.catch_up called }
+
+// No move is stopped in order to be made again, since Chromium then loses presses of Back.
+claim never uses router.Screens.next_held_move
 
 view Page() {
   <div class="page">
