@@ -6,7 +6,7 @@ the lost ones by how many exhibits each would revive. It has no server, and open
 collection. It's written in Stet, whose pages are experimental, and has only been tried in Chromium.
 
     stet run --watch    # serves it, and prints its address
-    stet test           # needs Node 22.15 or later, and Chromium
+    stet test --scripts # needs Node 22.15 or later, and Chromium
     stet prove
     stet release        # writes the site to site/dist
 
@@ -29,7 +29,8 @@ collection. It's written in Stet, whose pages are experimental, and has only bee
    no room to copy it aside, changes can't be saved until it's discarded.
 4. **A browser that's killed can lose its last minute of changes.** A download is the backup.
 5. **While a change isn't saved, a warning stays along the top,** and can't be dismissed. The page asks
-   before it's closed or reloaded. The next change that there's room for saves everything.
+   before it's closed or reloaded, but Back and Forward work as usual. The next change that there's
+   room for saves everything.
 6. **If another tab saves meanwhile, the tab with unsaved changes saves nothing more until it's
    reloaded.** Its warning says so. It goes on showing its own collection, which can be changed, undone
    and downloaded. That holds even if the other tab undoes its change. Clearing the browser's storage

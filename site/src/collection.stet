@@ -1,5 +1,5 @@
 // The curator's collection, which is kept in the browser, and all that follows from it.
-import router
+import browser
 import storage
 import extra/undo
 import widgets/toasts
@@ -55,14 +55,15 @@ pub live has_unreadable = (@saved.is_unreadable and not @is_overtaken) or @has_c
 // the page is open, it goes on showing what it had.
 pub live is_stand_in = @saved.is_unreadable and @saved.found is none
 
-// Once a save has failed, this page has the only copy.
-live leaving = router.hold_before_leaving(@is_unsaved, "Leave without saving your changes?")
+// Once a save has failed, this page has the only copy. A move within the page loses nothing, so the
+// router isn't involved.
+task ask_before_closing {
+  run while @is_unsaved
 
-// Centering another item loses nothing.
-task allow_moves_within_page {
-  run while @leaving.is_held
+  window.on_beforeunload(event => event.prevent_default())
 
-  @leaving.go_on()
+  // The listener lasts as long as this task.
+  await until false
 }
 
 // Makes a change as one step for Undo, and says what it did to the exhibits.
