@@ -63,7 +63,12 @@ view BlockShape(block: Block, step: Int?, reached: Int?) {
   >
     <path class="body" d={shapes.outline(block)}/>
     <text class="title" x={middle} y={top + 33}>{fitted(caption.title, 18)}</text>
-    <text class="detail" x={middle} y={top + 49}>{fitted(caption.detail, 28)}</text>
+    <text class="detail" x={middle} y={top + 49}>
+      for at, side in fitted(caption.detail, 28).split_text("→") key at {
+        if at > 0 { <tspan>"→"</tspan> }
+        <tspan>{side}</tspan>
+      }
+    </text>
     for at, foot in block.feet key at {
       <FootBand foot={foot} label={captions.of_foot(collection.current, at, foot.code)}/>
     }
