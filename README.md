@@ -81,6 +81,8 @@ collection. It's written in Stet, whose pages are experimental, and has only bee
 - **Center any item** by picking a screen, a block or a name. Its chain is drawn as a tower, where
   each block stands on what it needs and a working machine is on the floor. *Watch it build* goes
   through the steps. Underneath is what the item needs, and what it would bring back or keeps alive.
+  A translator's block has what it reads on the arrow's left and what it writes on the right, whichever
+  way those names are written.
 - **A broken chain** shows its gap, and has a tab for each find that would mend it.
 - **Most wanted** ranks the lost tools. Pick one, press *Mark as found*, and see the screens light up.
 - **Search plan** chooses several tools to hunt for together, and *Mark these as found* marks them all

@@ -25,6 +25,21 @@ fn purpose(museum: Museum, entry: Item) -> Text {
   }
 }
 
+// Each side is drawn in isolation, so that its direction can't affect the order. A name could break
+// out of that with an isolate of its own, or by ending the paragraph, so those characters go.
+pub fn sides_of_arrow(detail: Str) -> List<Text> {
+  var contained = ""
+  for letter in detail.chars {
+    match letter {
+      '\u{2066}'..='\u{2069}' => continue
+      '\n' | '\r' | '\u{1c}'..='\u{1e}' | '\u{85}' | '\u{2029}' => contained.push(' ')
+      else => contained.push_char(letter)
+    }
+  }
+
+  contained.split_text("→").map(side => Text(side))
+}
+
 fn of_gap(museum: Museum, gap: Gap, id: Id) -> Caption {
   entry = museum.item(id)
   match gap {

@@ -21,6 +21,10 @@ text { fill: var(--words); text-anchor: middle }
 
 .title { font-size: 16px; font-weight: 700 }
 .detail { font-size: 13px }
+
+/* Without this, two names that are written right to left would change places around an arrow. */
+.detail tspan { unicode-bidi: isolate }
+
 .foot { fill: var(--ink); font-size: 12.5px }
 
 circle { fill: #fffdf7; stroke: var(--ink) }

@@ -64,7 +64,7 @@ view BlockShape(block: Block, step: Int?, reached: Int?) {
     <path class="body" d={shapes.outline(block)}/>
     <text class="title" x={middle} y={top + 33}>{fitted(caption.title, 18)}</text>
     <text class="detail" x={middle} y={top + 49}>
-      for at, side in fitted(caption.detail, 28).split_text("→") key at {
+      for at, side in captions.sides_of_arrow(fitted(caption.detail, 28)) key at {
         if at > 0 { <tspan>"→"</tspan> }
         <tspan>{side}</tspan>
       }
