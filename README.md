@@ -194,6 +194,8 @@ Whenever a file or the browser's saved collection is read, it's checked at run t
   whose code doesn't run anyway, the page imagines that code running. For an exhibit or a language,
   it imagines the code running if it doesn't, and stopping if it does.
 - A collection holds up to 500 items. Their names are all different, with up to 40 characters.
+- From 320 pixels up, no name makes a screen scroll sideways. A long one breaks wherever it has to, and
+  a chain's tabs wrap. A name that's joined into one character too wide for its place is cut off.
 - The form's fields and the finder recognize a name whatever its case, spacing or invisible characters.
   A new name is taken for a machine in *Imitates*, or if it ends in “ code” in small letters.
 - A file with a translator from a code into itself is refused, and the message names it. Spaces

@@ -15,7 +15,15 @@
   --amber: #ffc14d;
 }
 
-html, body { background: var(--paper); overflow-wrap: break-word }
+/* A name may have no spaces. Only `anywhere` lets a flex item or a cell be narrower than a word. */
+html, body { background: var(--paper); overflow-wrap: anywhere }
+
+/* Letters or emoji can be joined into one character that's wider than a phone. That's cut off. */
+:where(h2, p, strong, small, .item-link, [role="tab"], [role="option"], [role="tooltip"], .news [data-kind], .news span) {
+  min-width: 0;
+  overflow-x: clip;
+}
+
 h2, h3 { font-family: var(--font-heading); letter-spacing: 0 }
 h2 { font-size: 1.45rem }
 h3 { font-size: 1.2rem }
@@ -35,9 +43,13 @@ h3 { font-size: 1.2rem }
 .catalogue { padding: 1rem 1.25rem; border: 1px solid var(--border); border-radius: var(--radius); background: var(--background) }
 .catalogue h2 { margin-bottom: .75rem; font-size: 2.2rem; line-height: 1.1 }
 .catalogue .badges { display: inline-flex; gap: .3rem }
+.catalogue td:has(.job) { min-width: 4rem }
+.catalogue td:has(.item-link) { min-width: 7.25rem }
 .archive { width: 33rem }
 
-.item-link { display: inline-flex; align-items: center; gap: .4rem; vertical-align: middle; color: inherit; font-weight: 500; text-decoration: none }
+/* A track that can shrink to nothing stops a name from widening the cell or the row that it's in. */
+.catalogue .job { display: grid; grid-template-columns: minmax(0, max-content); overflow-x: clip }
+.item-link { display: inline-grid; grid-template-columns: auto minmax(0, max-content); align-items: center; gap: .4rem; vertical-align: middle; color: inherit; font-weight: 500; text-decoration: none }
 .item-link:hover { text-decoration: underline }
 
 @media (width < 62rem) {

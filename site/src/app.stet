@@ -51,7 +51,7 @@ view Page() {
     <Editor/>
     <Merger/>
     <dialog.ConfirmDialog/>
-    <toasts.ToastList/>
+    <toasts.ToastList class="news"/>
     <tooltips.Tooltips/>
   </div>
 }

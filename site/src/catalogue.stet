@@ -24,7 +24,7 @@ fn row_for(entry: Item) -> Row {
 
 pub view Catalogue() {
   live columns = [
-    column("name", "Name"),
+    column("name", "Name", cell_class: "wrap"),
     column("kind", "Kind", filter: true),
     column("job", "What it is", cell_class: "wrap"),
     column("today", "Today", filter: true),
@@ -41,6 +41,7 @@ pub view Catalogue() {
         entry = collection.current.get(row.id) else return
         match field {
           "name" => <ItemLink entry={entry}/>
+          "job" => <span class="job">{row.job}</span>
           "today" => <span class="badges">
             <StandingBadge entry={entry}/><GivenUpBadge entry={entry}/>
           </span>

@@ -77,6 +77,7 @@ view Rescues(subject: Item, rescues: [List<Id>]) {
 
   <tabs.Tabs
     id="rescues"
+    class="rescues"
     aria-label="Chains"
     items={@choices}
     selected={@found}

@@ -59,8 +59,8 @@ a[aria-current] { border-color: var(--amber) }
   .tally strong { display: inline; font-size: 1.2rem }
   ul { flex-wrap: wrap; max-height: 12.5rem; padding: 0 .4rem .4rem }
   li { flex: 0 0 calc(100% / 6) }
-  a { align-content: start; gap: .2rem; height: 100%; padding: .3rem .1rem .2rem }
-  .screen { width: 3.3rem; height: 2.9rem }
+  a { align-content: start; gap: .2rem; height: 100%; padding: .3rem 0 .2rem }
+  .screen { width: min(3.3rem, 100%); height: 2.9rem }
   .screen :global(svg) { width: 1.25rem; height: 1.25rem }
   .name { font-size: .7rem; line-height: 1.2; text-align: center; white-space: normal }
 }

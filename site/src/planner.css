@@ -1,5 +1,3 @@
-.planner { overflow-wrap: anywhere }
-
 header, .allowance { display: flex; flex-wrap: wrap; align-items: center; justify-content: space-between; gap: .5rem .8rem }
 h2 { margin: 0; font-size: 2.2rem; line-height: 1.1 }
 h3 { margin: 1.5rem 0 .5rem }

@@ -20,7 +20,6 @@ a[aria-current] { border-style: solid }
 a > small { color: var(--muted-foreground) }
 
 .heading { display: flex; flex-wrap: wrap; align-items: center; gap: 0 .4rem }
-.heading strong { min-width: 0 }
 
 .score { grid-area: 1 / 1 / 4; align-self: center; min-width: 1.6rem; font: 1.9rem/1 var(--font-heading); color: var(--warning); text-align: center }
 .scoreless a:not(:hover, [aria-current]) { border-color: var(--border) }
