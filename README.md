@@ -174,6 +174,8 @@ them (the views and collection.stet), or say that the page never hangs or panics
   added, and which sets of finds get a tab.
 - That no tab erases another's save, and that an unsaved change has its warning. It's proved only that
   the collection is saved in one place, after a look for another tab's save. (app.stet)
+- That arrows point the right way and names fit the window, as measured in Chromium, and that the
+  browser's own Back moves one step, which test/back.mjs presses in the built site.
 - All that's drawn and worded, and Undo, saving, downloads and reading JSON.
 
 Scores, advice, plans, stacks, gaps and what an item brings back are also compared with by_hand.tests,
@@ -211,6 +213,7 @@ It uses the starter's look, data_table, zoomable, undo, uploads, icons, dialog, 
 and combobox. These were left:
 
 - data_table for the plan's rows, since they're a numbered list whose order mustn't be changed.
+- toasts for the warning about unsaved changes, since a toast can be dismissed.
 - tree_view, since the brief asks for the chain as blocks, and the catalogue is flat.
 - panes, since the page scrolls as one document, and becomes a single column on a phone.
 - menus, since the collection's commands need a drop zone and room for a message, so they're a dialog.

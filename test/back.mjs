@@ -28,7 +28,7 @@ const server = createServer((request, response) => {
   } catch {
     response.writeHead(404).end();
   }
-}).listen(0, "127.0.0.1");
+}).listen(0, "127.0.0.1").unref();
 
 const profile = mkdtempSync(join(tmpdir(), "back-"));
 const flags = ["--headless", "--remote-debugging-pipe", `--user-data-dir=${profile}`];

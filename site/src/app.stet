@@ -22,8 +22,7 @@ const config = site.Config { base: "./" }
 // An unreadable save is only discarded once the curator has agreed.
 claim before unreadable.erase() { dialog.confirm returned true }
 
-// The collection is only saved in one place, and never without first looking for another tab's
-// save.
+// The collection is only saved in one place, after a look for another tab's save.
 claim never uses Storage.set except [collection.keep, unreadable.erase]
 claim before collection.keep(_) { collection.catch_up called }
 
