@@ -1,5 +1,6 @@
 import json
 import test_tabs { css, open_tab }
+import ./browsing { center, open_with }
 import ./helpers { address_of, museum_of }
 import ./sample
 
@@ -33,19 +34,16 @@ test "a tool is only said not to start itself while its own language doesn't run
 }
 
 test "that goes for an emulator too, and whether or not the code that a tool writes runs" {
-  tab = open_tab("/")
   tools = museum_of([:translator(1, 4, 1, true), :emulator(2, 2, true), :emulator(1, 1, true)])
-  tab.store(:local, "museum", json.encode(tools))
+  tab = open_with(json.encode(tools))
   expect tab.texts(css(".wanted li:has(.danger) strong")) == ["Item 29"]
 }
 
 test "any item can be centered by typing its name" {
   tab = open_tab("/")
-  tab.type("Center any item", "ouro")
-  tab.press("enter")
+  center(tab, "ouro")
   expect tab.texts(css(".centerpiece h2")) == ["Ouro"] and tab.value("Center any item") == ""
-  tab.type("Center any item", "or")
-  tab.press("enter")
+  center(tab, "or")
   expect tab.texts(css(".centerpiece h2")) == ["Orrery"]
 }
 
@@ -83,8 +81,7 @@ test "a whole name centers that very item" {
   tab.type("Name", "Lóom")
   tab.press("enter")
   for (typed, name) in [("Loom", "Loom"), ("Lóom", "Lóom"), ("Wren code", "Wren")] {
-    tab.type("Center any item", typed)
-    tab.press("enter")
+    center(tab, typed)
     expect tab.texts(css(".centerpiece h2")) == [name]
   }
 }

@@ -1,15 +1,10 @@
 import test_tabs { BrowserTab, css, open_tab, role }
 import unicode
+import ./browsing { drop, open_with }
 import ./helpers { Plan, add, address_of }
 import ./item { Exhibit, Item, Translator }
 
 with test_tabs
-
-fn drop(tab: BrowserTab, contents: [u8]) {
-  tab.add_file("collection.json", "application/json", contents)
-  tab.click("Your collection")
-  tab.drop_files(css(".drop-zone"), ["collection.json"])
-}
 
 // Two translators from a language into itself.
 const echoes: Str = `{"items":[{"id":1,"name":"Loom","role":{"kind":"language"}},`
@@ -89,15 +84,13 @@ test "a museum can be built up from nothing" {
 }
 
 test "the page says so if what it saved can't be read" {
-  tab = open_tab("/")
-  tab.store(:local, "museum", "rubbish")
+  tab = open_with("rubbish")
   tab.reload()
   expect tab.has_text(role(:alert), "couldn't be read") and tab.is_visible("4 of 12")
 }
 
 test "a saved collection that a file couldn't hold still opens, and is mended an entry at a time" {
-  tab = open_tab("/?item=2")
-  tab.store(:local, "museum", echoes)
+  tab = open_with(echoes, at: "/?item=2")
   tab.reload()
   tab.click("Edit")
   tab.click("Save")
@@ -141,8 +134,7 @@ test "a download opens again though its notes take three bytes a letter" {
   var wordy = Museum()
   wordy.put(Item { id: 1, name: "Loom", role: :language })
   wordy.put(Item { id: 2, name: "Yarn", role: :language, note: "織".repeat(1_700_000) })
-  tab = open_tab("/")
-  tab.store(:local, "museum", json.encode(wordy))
+  tab = open_with(json.encode(wordy))
   tab.click("Your collection")
   tab.click("Download")
 
@@ -152,8 +144,7 @@ test "a download opens again though its notes take three bytes a letter" {
 }
 
 test "the curator is told if a download wouldn't open again" {
-  tab = open_tab("/")
-  tab.store(:local, "museum", echoes)
+  tab = open_with(echoes)
   tab.click("Your collection")
   expect tab.texts(css(".archive .warning")) == [
     "As it stands, a download wouldn't open again. “Echo” can't be listed. "
@@ -170,8 +161,7 @@ test "a download holds the whole collection, or else comes with a warning" (
 
   var kept = plan.museum()
   kept.put(Item { ..kept.items[0], name: unicode.trim(name), note: unicode.trim(note) })
-  tab = open_tab("/")
-  tab.store(:local, "museum", json.encode(kept))
+  tab = open_with(json.encode(kept))
 
   // A generated name may be the same as a button's.
   tab.click(css(".masthead [aria-label='Your collection']"))
@@ -235,8 +225,7 @@ fn rename(tab: BrowserTab, id: Int, name: Str) {
 
 test "look-alikes that a browser has saved still open, and are put right one at a time" {
   warning = "As it stands, a download wouldn't open again. Two items can't both go by"
-  tab = open_tab("/?show=catalogue")
-  tab.store(:local, "museum", helpers.file_of(look_alikes))
+  tab = open_with(helpers.file_of(look_alikes), at: "/?show=catalogue")
   tab.reload()
   expect tab.texts(css(".catalogue .item-link")) == ["Heron II", "Heron II", "Old Ash", "Old Ash"]
   expect download_warnings(tab) == ["{warning} “Heron II”."]

@@ -1,7 +1,7 @@
 import json
-import test_tabs { BrowserTab, css, open_tab }
+import test_tabs { css, open_tab }
+import ./browsing { open_with, scores, tally }
 import ./helpers { address_of, with_roads }
-import ./museum { Museum }
 
 with test_tabs
 
@@ -39,7 +39,7 @@ test "each tab draws the chain with its own find, and changes no score" {
     expect tab.is_visible("Find and start {tool}")
   }
 
-  expect tab.texts(css(".tally strong")) == ["4 of 12"]
+  expect tally(tab) == "4 of 12"
   tab.click("As things stand")
   expect tab.count(css(".block.lost")) == 0
 }
@@ -56,18 +56,12 @@ test "an address that names nothing shows the first exhibit" {
   expect tab.texts(css(".centerpiece h2")) == ["Moth & Candle"]
 }
 
-fn open_with(saved: Museum) -> BrowserTab {
-  tab = open_tab("/")
-  tab.store(:local, "museum", json.encode(saved))
-  tab
-}
-
 fn together(tools: Str) -> Text {
   "It can't be run today. No single find would put that right, but {tools} would together."
 }
 
 test "two finds are named where ten others would also do" {
-  tab = open_with(with_roads([2, 10]))
+  tab = open_with(json.encode(with_roads([2, 10])))
   expect tab.texts(css(".verdict")) == [together("A1 and A2")]
   expect tab.texts(css(".wanted .score")).join("") == "0".repeat(12)
   tab.click("With A1 and A2")
@@ -77,7 +71,7 @@ test "two finds are named where ten others would also do" {
 
 test "the shorter road is named, wherever it's listed" {
   (lengths, tools) = each(([5, 7], "A1, A2, A3, A4 and A5"), ([7, 5], "B1, B2, B3, B4 and B5"))
-  tab = open_with(with_roads(lengths))
+  tab = open_with(json.encode(with_roads(lengths)))
   expect tab.texts(css(".verdict")) == [together(tools)] and tab.is_visible("With {tools}")
 }
 
@@ -86,13 +80,13 @@ test "two finds are picked out of a full catalogue" {
 
   full = with_roads([2] + List.filled(26, 10))
   expect full.items.size == 500
-  expect open_with(full).texts(css(".verdict")) == [together("A1 and A2")]
+  expect open_with(json.encode(full)).texts(css(".verdict")) == [together("A1 and A2")]
 }
 
 test "a search that's cut short says so, and names a set with no spare tool" {
   set_time_limit(120s)
 
-  tab = open_with(with_roads([9] + List.filled(25, 10)))
+  tab = open_with(json.encode(with_roads([9] + List.filled(25, 10))))
   tools = "Z1, Z2, Z3, Z4, Z5, Z6, Z7, Z8, Z9 and Z10"
   expect tab.texts(css(".verdict")) == ["{together(tools)} A smaller set may exist."]
   tab.click("With {tools}")
@@ -102,13 +96,13 @@ test "a search that's cut short says so, and names a set with no spare tool" {
 
 test "a tool that's given up is tagged, and keeps its score, its rank and its verdicts" {
   tab = open_tab(address_of("Clockwork Ghost"))
-  ranks = tab.texts(css(".wanted :is(.score, strong)"))
+  ranks = scores(tab)
   expect tab.count(css(".given-up")) == 0
   tab.click("Give up on it")
   expect tab.texts(css(".centerpiece header .badge")) == ["Lost", "Given up"]
   expect tab.texts(css(".wanted li:has(.given-up) :is(.score, strong, .badge)"))
     == ["4", "Clockwork Ghost", "Given up"]
-  expect tab.texts(css(".wanted :is(.score, strong)")) == ranks
+  expect scores(tab) == ranks
 
   tab.click("Star Almanac, dark")
   expect tab.texts(css(".verdict"))

@@ -1,20 +1,17 @@
 import json
 import random
 import test_tabs { BrowserTab, css, open_tab, role, wait }
+import ./browsing { open_with, scores, tally }
 import ./helpers { address_of, with_roads }
 
 with test_tabs
-
-fn tally(tab: BrowserTab) -> Text { tab.texts(css(".tally strong"))[0] }
-
-fn scores(tab: BrowserTab) -> Text { tab.texts(css(".wanted .score, .wanted strong")).join(" ") }
 
 test "a find revives as many exhibits as its score promised" {
   (name, score) =
     each(("Clockwork Ghost", 4), ("Unraveler", 3), ("First Egg", 2), ("Ouroboros II", 0))
   tab = open_tab(address_of(name))
   tab.click("Mark as found")
-  expect tally(tab) == "{4 + score} of 12" and not scores(tab).contains(name)
+  expect tally(tab) == "{4 + score} of 12" and not scores(tab).any(row => row.contains(name))
 }
 
 test "the other scores fall and rise after a find" {
@@ -23,7 +20,8 @@ test "the other scores fall and rise after a find" {
   expect tab.is_visible("Tartan Maker, Love Letters and Evensong came back to life.")
   tab.click(css(".wanted strong", text: "Reckoner"))
   tab.click("Mark as found")
-  expect scores(tab) == "2 First Egg 1 Clockwork Ghost 1 Sheepskin 0 Plainsong 0 Ouroboros II"
+  expect scores(tab)
+    == ["2 First Egg", "1 Clockwork Ghost", "1 Sheepskin", "0 Plainsong", "0 Ouroboros II"]
 }
 
 test "the finds in a mended chain are marked together, and undone together" {
@@ -105,15 +103,14 @@ fn truncated_save() -> Text {
   whole.first_bytes(whole.size - 1)
 }
 
-fn open_with_save(text: Str) -> BrowserTab {
-  tab = open_tab(address_of("Clockwork Ghost"))
-  tab.store(:local, "museum", text)
+fn start_from(text: Str) -> BrowserTab {
+  tab = open_with(text, at: address_of("Clockwork Ghost"))
   tab.reload()
   tab
 }
 
 test "an unreadable save is offered through changes and reloads, until it's discarded" {
-  tab = open_with_save(truncated_save())
+  tab = start_from(truncated_save())
   expect tally(tab) == "4 of 12" and says_sample(tab) and offered(tab) == truncated_save()
   tab.click("Mark as found")
   expect not says_sample(tab) and offered(tab) == truncated_save()
@@ -131,7 +128,7 @@ test "an unreadable save is offered through changes and reloads, until it's disc
 }
 
 test "an unreadable save that's discarded at once leaves the sample" {
-  tab = open_with_save(truncated_save())
+  tab = start_from(truncated_save())
   tab.click("Discard it")
   tab.click("Discard")
   expect tab.count(css(".lit")) == 4 and not tab.is_visible(role(:alert))
@@ -149,7 +146,7 @@ test "whatever happens in two tabs, both offer the latest unreadable save" {
   set_time_limit(120s)
 
   var rng = random.new(u32(each(0..6))), latest: Text? = "rubbish"
-  tabs = [open_with_save("rubbish"), open_tab(address_of("Clockwork Ghost"))]
+  tabs = [start_from("rubbish"), open_tab(address_of("Clockwork Ghost"))]
   var events = Event.all.flat_map(event => List.filled(if event is :mark { 9 } else { 3 }, event))
   rng.shuffle(edit events)
   for event in events {
@@ -185,7 +182,7 @@ test "whatever happens in two tabs, both offer the latest unreadable save" {
 }
 
 test "with storage full, an unreadable save is kept, and discarding it keeps an unsaved change" {
-  tab = open_with_save("rubbish")
+  tab = start_from("rubbish")
   tab.set_storage_full(true)
   tab.click("Mark as found")
   expect offered(tab) == "rubbish" and not says_sample(tab)
@@ -215,7 +212,7 @@ test "of the copies that an earlier page left, the last is offered, and all are 
 }
 
 test "a question left open discards neither another tab's work nor a newer unreadable save" {
-  (first, second) = (open_with_save("rubbish"), open_tab(address_of("Clockwork Ghost")))
+  (first, second) = (start_from("rubbish"), open_tab(address_of("Clockwork Ghost")))
   first.click("Discard it")
   second.click("Mark as found")
   newer: Text? = each(none, "more rubbish")
@@ -238,7 +235,7 @@ test "an unreadable save that's too large to copy is still handed back" {
   set_time_limit(120s)
 
   large = "x".repeat(3_000_000)
-  tab = open_with_save(large)
+  tab = start_from(large)
 
   // Measuring moves the test to a real browser, which keeps about five million letters.
   expect not tab.overflows_horizontally(css("html"))

@@ -1,4 +1,5 @@
 import test_tabs { css, open_tab, role }
+import ./browsing { add_exhibit, scores }
 import ./helpers { address_of }
 
 with test_tabs
@@ -30,8 +31,7 @@ test "a new lost emulator takes its place in the ranking" {
   tab.type("Written in", "Slate")
   tab.click("It's lost")
   tab.click("Save")
-  expect tab.texts(css(".wanted .score, .wanted strong"))[..4]
-    == ["4", "Clockwork Ghost", "4", "Tin Sky"]
+  expect scores(tab)[..2] == ["4 Clockwork Ghost", "4 Tin Sky"]
 }
 
 test "an exhibit brings its new language with it, and one Undo takes both away" {
@@ -102,10 +102,7 @@ test "a form that was left open doesn't remove the item that has taken its place
   first.click("Edit")
   second.click("Edit")
   second.click("Remove")
-  second.click("Add")
-  second.type("Name", "Sums")
-  second.type("Written in", "Slate")
-  second.press("enter")
+  add_exhibit(second, "Sums")
   first.click("Remove")
   expect second.is_visible("Sums, running")
   expect first.is_visible("This entry has changed in another tab. Cancel, and open it again.")

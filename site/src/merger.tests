@@ -1,33 +1,12 @@
-import json
 import test_tabs { BrowserTab, css, open_tab, role }
+import ./browsing { add_exhibit, center, drop, fits, scores, stored, tally }
 import ./helpers { address_of, named }
-import ./museum { Museum }
 import ./sample
 
 with test_tabs
 
-fn tally(tab: BrowserTab) -> Text { tab.texts(css(".tally strong"))[0] }
-
 fn placard(tab: BrowserTab) -> List<Text> {
   tab.texts(css(".centerpiece > header :is(h2, .badge), .centerpiece > .note"))
-}
-
-fn most_wanted(tab: BrowserTab) -> List<Text> {
-  tab.texts(css(".wanted :is(.score, strong)")).chunks(2).map(row => row.join(" "))
-}
-
-fn saved(tab: BrowserTab) -> Museum? { json.try_decode<Museum>(try tab.stored(:local, "museum")) }
-
-fn add_exhibit(tab: BrowserTab, name: Str, written_in: Str) {
-  tab.click("Add")
-  tab.type("Name", name)
-  tab.type("Written in", written_in)
-  tab.press("enter")
-}
-
-fn center(tab: BrowserTab, name: Str) {
-  tab.type("Center any item", name)
-  tab.press("enter")
 }
 
 fn answer(tab: BrowserTab, typed: Str) {
@@ -50,20 +29,20 @@ fn catalogued(tab: BrowserTab, search: Str) -> List<Text> {
 
 test "a merge lights what was written in the misspelled language, and one Undo takes it back" {
   tab = open_tab("/")
-  add_exhibit(tab, "Sundial", "Quil")
-  before = saved(tab)
+  add_exhibit(tab, "Sundial", written_in: "Quil")
+  before = stored(tab)
   expect tally(tab) == "4 of 13"
 
   merge(tab, "Quil", "quill")
   expect tab.is_visible("Quil was merged into Quill.") and tab.count(css("dialog")) == 0
   expect placard(tab) == ["Quill", "Usable", "The Heron's house language, loved by surveyors."]
   expect tally(tab) == "5 of 13"
-  expect saved(tab) is some(it)
+  expect stored(tab) is some(it)
     and it.items.size == 44
     and it.items.all(entry => entry.name != "Quil")
 
   tab.click("Undo")
-  expect tab.is_visible("Sundial, dark") and saved(tab) == before
+  expect tab.is_visible("Sundial, dark") and stored(tab) == before
   tab.click("Redo")
   tab.reload()
   expect tally(tab) == "5 of 13" and catalogued(tab, "Sundial") == ["Sundial: Written in Quill"]
@@ -71,9 +50,9 @@ test "a merge lights what was written in the misspelled language, and one Undo t
 
 test "the scores and the search plan follow a merge" {
   tab = open_tab("/")
-  add_exhibit(tab, "Sampler", "Lume")
+  add_exhibit(tab, "Sampler", written_in: "Lume")
   merge(tab, "Lume", "Loom")
-  expect most_wanted(tab)[..2] == ["5 Clockwork Ghost", "4 Unraveler"]
+  expect scores(tab)[..2] == ["5 Clockwork Ghost", "4 Unraveler"]
   tab.click(css("nav a", text: "Search plan"))
   expect tab.texts(css(".summary")) == ["2 finds would revive 7 exhibits, so 11 of 13 would run."]
 }
@@ -88,7 +67,7 @@ test "a merge into a machine's code leaves the machine gone, and a tool given up
   tab.click("It's lost")
   tab.click("Save")
   tab.click("Give up on it")
-  expect most_wanted(tab).has("0 Drum Major")
+  expect scores(tab).has("0 Drum Major")
 
   merge(tab, "Heron 2", "Heron II code")
   expect tab.is_visible("Heron 2 was merged into Heron II code.")
@@ -114,19 +93,11 @@ test "a translator with both ends misspelled works once both are merged" {
   expect catalogued(tab, "Abacus") == ["Abacus: Turns Tally into Slate, written in Quill"]
 }
 
-fn fits_phone(tab: BrowserTab) -> Bool {
-  box = tab.bounding_box(css("dialog"))
-  0.0 <= box.x
-    and box.x + box.width <= 390.0
-    and not tab.overflows_horizontally(css("dialog"))
-    and not tab.overflows_horizontally(css("html"))
-}
-
 test "on a phone, a merge joins two notes, and its download opens in another browser" {
   tab = open_tab(address_of("Tally"))
   tab.resize(390, 800)
   tab.click("Merge into…")
-  expect fits_phone(tab)
+  expect fits(tab, 390)
   answer(tab, "Fable")
   expect not tab.overflows_horizontally(css("html")) and tally(tab) == "5 of 12"
   expect placard(tab)[2]
@@ -137,18 +108,16 @@ test "on a phone, a merge joins two notes, and its download opens in another bro
   tab.click("Your collection")
   tab.click("Download")
   friend = open_tab("/", browser: "friend")
-  friend.add_file("collection.json", "application/json", tab.downloads()[0].body)
-  friend.click("Your collection")
-  friend.drop_files(css(".drop-zone"), ["collection.json"])
+  drop(friend, tab.downloads()[0].body)
   expect tally(friend) == "5 of 12"
 }
 
 test "on a phone, the longest name and a longer mistake fit the question" {
   tab = open_tab("/")
   tab.resize(390, 800)
-  add_exhibit(tab, "Sundial", "W".repeat(40))
+  add_exhibit(tab, "Sundial", written_in: "W".repeat(40))
   merge(tab, "W".repeat(40), "M".repeat(100))
-  expect tab.is_visible(role(:alert)) and fits_phone(tab)
+  expect tab.is_visible(role(:alert)) and fits(tab, 390)
 }
 
 test "a refusal says why and leaves the question open, and neither it nor Cancel changes anything" {
@@ -209,19 +178,19 @@ test "a question that was left open doesn't merge the language that has taken it
   (first, second) = (open_tab(address_of("Tally")), open_tab("/"))
   first.click("Merge into…")
   merge(second, "Tally", "Slate")
-  add_exhibit(second, "Sums", "Yarn")
-  before = saved(second) else panic("it has been saved")
+  add_exhibit(second, "Sums", written_in: "Yarn")
+  before = stored(second) else panic("it has been saved")
   expect named(before, "Yarn").id == named(sample.collection(), "Tally").id
 
   answer(first, "Fable")
   expect first.is_visible("This entry has changed in another tab. Cancel, and open it again.")
-  expect saved(second) == before
+  expect stored(second) == before
 }
 
 test "a question that was left open merges what another tab has since written in the language" {
   (first, second) = (open_tab(address_of("Tally")), open_tab("/"))
   first.click("Merge into…")
-  add_exhibit(second, "Sums", "Tally")
+  add_exhibit(second, "Sums", written_in: "Tally")
   answer(first, "Fable")
   expect second.is_visible("Sums, running") and tally(second) == "6 of 13"
 }
@@ -231,8 +200,8 @@ test "a form that was left open doesn't bring back a language that another tab h
   second = open_tab("/")
   first.click("Edit")
   merge(second, "Tally", "Fable")
-  before = saved(second)
+  before = stored(second)
   first.click("Save")
   expect first.is_visible("This entry has changed in another tab. Cancel, and open it again.")
-  expect saved(second) == before
+  expect stored(second) == before
 }

@@ -1,5 +1,6 @@
 import json
 import test_tabs { BrowserTab, css, open_tab }
+import ./browsing { drop, open_with }
 import ./helpers { address_of, with_groves }
 import ./item { Item }
 
@@ -102,9 +103,7 @@ test "no plan uses a tool that's given up, after an edit, a reload or a download
   tab.click("Your collection")
   tab.click("Download")
   friend = open_tab("/", browser: "friend")
-  friend.add_file("collection.json", "application/json", tab.downloads()[0].body)
-  friend.click("Your collection")
-  friend.drop_files(css(".drop-zone"), ["collection.json"])
+  drop(friend, tab.downloads()[0].body)
   expect_plan_without_ghost(friend)
 
   tab.visit(address_of("Clockwork Ghost"))
@@ -143,8 +142,7 @@ test "the plan follows what another tab does" {
 test "in a full catalogue the best pair is certain, and a larger plan says that it isn't" {
   set_time_limit(120s)
 
-  tab = open_tab("/?show=plan")
-  tab.store(:local, "museum", json.encode(with_groves(162)))
+  tab = open_with(json.encode(with_groves(162)), at: "/?show=plan")
   expect summary(tab) == "2 finds would revive 4 exhibits, so 4 of 168 would run."
   expect rows(tab) == ["B: Needed for a later find.", "A: Item 5, Item 6, Item 7, Item 8"]
   choose(tab, 6)
@@ -155,8 +153,8 @@ test "in a full catalogue the best pair is certain, and a larger plan says that 
 test "an empty plan says so too if its search was cut short" {
   set_time_limit(120s)
 
-  tab = open_tab("/?show=plan&allowance=6")
-  tab.store(:local, "museum", json.encode(helpers.with_roads(List.filled(20, 7))))
+  roads = helpers.with_roads(List.filled(20, 7))
+  tab = open_with(json.encode(roads), at: "/?show=plan&allowance=6")
   expect summary(tab) == "{no_search} A better plan may exist."
 }
 

@@ -2,6 +2,7 @@
 import json
 import random
 import test_tabs { BrowserTab, css, open_tab, role }
+import ./browsing { add_exhibit, center, stored, tally }
 import ./helpers { address_of, named, names, with_roads }
 import ./item { Exhibit, Item }
 import ./museum { Museum }
@@ -9,22 +10,11 @@ import ./sample
 
 with test_tabs
 
-fn tally(tab: BrowserTab) -> Text { tab.texts(css(".tally strong"))[0] }
-
 fn is_warning(tab: BrowserTab) -> Bool { tab.screen().contains("Your changes couldn't be saved") }
-
-fn add_exhibit(tab: BrowserTab, name: Str) {
-  tab.click("Add")
-  tab.type("Name", name)
-  tab.type("Written in", "Slate")
-  tab.press_in("Name", "enter")
-}
 
 fn dismiss_all(tab: BrowserTab) {
   while tab.count("Dismiss") > 0 { tab.click("Dismiss") }
 }
-
-fn stored(tab: BrowserTab) -> Museum? { json.try_decode<Museum>(try tab.stored(:local, "museum")) }
 
 fn downloaded(tab: BrowserTab) -> Museum {
   tab.click("Your collection")
@@ -71,8 +61,7 @@ fn make(tab: BrowserTab, change: Change) {
     :give_up => tab.click("Give up on it")
     :mark_plan => for button in ["Search plan", "Mark these as found"] { tab.click(button) }
     :merge => {
-      tab.type("Center any item", "Tally")
-      tab.press("enter")
+      center(tab, "Tally")
       tab.click("Merge into…")
       tab.type("Merge into", "Slate")
       tab.press("enter")
@@ -267,7 +256,7 @@ test "a save that was undone still counts as another tab's, but clearing the sto
 
 type Step = add | undo | redo | start_over | fill | free | reload
 
-// What the ticket says of a tab, and the exhibits that it has ever shown.
+// How a tab ought to stand by now, and the exhibits that it has ever shown.
 data Watched { is_unsaved: Bool = false, is_overtaken: Bool = false, seen: List<Text> = [] }
 
 fn exhibits_on_show(tab: BrowserTab) -> List<Text> { tab.texts(css(".gallery .name")) }

@@ -1,14 +1,11 @@
 // However an item is named, the page fits the window.
 import test_tabs { BrowserTab, css, open_tab, wait }
+import ./browsing { center, fits, is_within }
 import ./helpers { address_of, file_of }
 import ./item { Item }
 import ./sample
 
 with test_tabs
-
-fn is_within(tab: BrowserTab, selector: Str, width: Int) -> Bool {
-  tab.bounding_boxes(css(selector)).all(box => 0.0 <= box.x and box.x + box.width <= F64(width))
-}
 
 test "on a phone, a long name with no spaces pushes nothing off the screen" {
   tab = open_tab("/")
@@ -32,15 +29,6 @@ test "on a phone, a long name with no spaces pushes nothing off the screen" {
   tab.visit(address_of("Loom"))
   expect tab.texts(css(".exhibits li")).has("HARBOR_PAYROLL_FINAL_VERSION_1968_COPY")
   expect not tab.overflows_horizontally(css("html"))
-}
-
-// Nothing scrolls sideways, whether that's the page, its table, its tabs or a dialog. Every badge
-// and button is in the window. On a wide screen, the gallery is one row that's meant to scroll.
-fn fits(tab: BrowserTab, width: Int) -> Bool {
-  boxes = "html, main :is(article, aside, section, ul, ol, [role=region], [role=tablist]), dialog"
-  not tab.overflows_horizontally(css("{boxes}, [role=listbox]"))
-    and (width >= 704 or not tab.overflows_horizontally(css(".gallery ul")))
-    and is_within(tab, ".badge, button, .item-link, dialog, [role=option], [role=tooltip]", width)
 }
 
 // Each has 38 characters: one word, two words, spaces that mustn't break, and emoji that are joined
@@ -67,9 +55,8 @@ fn open_renamed(stem: Str, width: Int) -> BrowserTab {
   tab
 }
 
-fn center(tab: BrowserTab, id: Int) {
-  tab.type("Center any item", id.zero_pad(2))
-  tab.press("enter")
+fn center_by_id(tab: BrowserTab, id: Int) {
+  center(tab, id.zero_pad(2))
   expect tab.texts(css(".centerpiece h2"))[0].ends_with(id.zero_pad(2))
 }
 
@@ -79,7 +66,7 @@ test "with the longest names, a phone fits any item, and its last mended chain" 
   (width, quarter) = (each(320, 390), each(0..4))
   tab = open_renamed(stems[0], width)
   for entry in sample.collection().items.filter(it => it.id % 4 == quarter) {
-    center(tab, entry.id)
+    center_by_id(tab, entry.id)
     expect fits(tab, width)
     if tab.count(css("[role=tab]")) > 0 {
       tab.click(css("[role=tab]:last-child"))
@@ -101,7 +88,7 @@ test "with any long names, every screen, dialog and message fits any window" {
 
   // These are a machine that's gone, an exhibit that runs, one with three tabs and a lost tool.
   for id in [3, 15, 22, 35] {
-    center(tab, id)
+    center_by_id(tab, id)
     expect fits(tab, width)
   }
 
@@ -118,7 +105,7 @@ test "with any long names, every screen, dialog and message fits any window" {
   tab.type("Center any item", "W")
   expect fits(tab, width)
 
-  center(tab, 9)
+  center_by_id(tab, 9)
   tab.click("Merge into…")
   tab.type("Merge into", "W")
   expect fits(tab, width)
