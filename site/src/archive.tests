@@ -1,7 +1,7 @@
 import test_tabs { BrowserTab, css, open_tab, role }
 import unicode
 import ./browsing { drop, open_with }
-import ./helpers { Plan, add, address_of }
+import ./helpers { Blueprint, add, address_of }
 import ./item { Exhibit, Item, Translator }
 
 with test_tabs
@@ -103,18 +103,18 @@ test "a saved collection that a file couldn't hold still opens, and is mended an
 // Each language is translated into the one before it, which makes the tallest tower that fits.
 fn tallest_museum(lost_from: Int) -> Museum {
   var tallest = Museum()
-  add(edit tallest, :machine, false)
-  for _ in 2..=250 { add(edit tallest, :language, false) }
+  add(edit tallest, :machine)
+  for _ in 2..=250 { add(edit tallest, :language) }
 
   for from in 2..=250 {
     add(
       edit tallest,
       :translator(Translator { from, to: from - 1, written_in: 1 }),
-      from >= lost_from,
+      is_lost: from >= lost_from,
     )
   }
 
-  add(edit tallest, :exhibit(Exhibit { written_in: 250 }), false)
+  add(edit tallest, :exhibit(Exhibit { written_in: 250 }))
   tallest
 }
 
@@ -153,13 +153,13 @@ test "the curator is told if a download wouldn't open again" {
 }
 
 test "a download holds the whole collection, or else comes with a warning" (
-  plan: Plan,
+  blueprint: Blueprint,
   name: Text,
   note: Text,
 ) {
   set_time_limit(120s)
 
-  var kept = plan.museum()
+  var kept = blueprint.museum()
   kept.put(Item { ..kept.items[0], name: unicode.trim(name), note: unicode.trim(note) })
   tab = open_with(json.encode(kept))
 

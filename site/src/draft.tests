@@ -1,4 +1,4 @@
-import ./helpers { Plan, named, names }
+import ./helpers { Blueprint, named, names }
 import ./sample
 
 fn filled(kind: Kind, name: Str, codes: [Str]) -> EntryDraft {
@@ -64,7 +64,7 @@ test "mistakes are explained" {
 
 test "an entry is refused if there's only room for its new language" {
   var museum = Museum()
-  for _ in 1..max_items { helpers.add(edit museum, :language, false) }
+  for _ in 1..max_items { helpers.add(edit museum, :language) }
 
   expect filled(:exhibit, "Sums", ["Yarn"]).save(edit museum) fails Problem { .. }
   expect museum.items.size == max_items - 1
@@ -85,13 +85,13 @@ table Typed      | text: Str       | listed_as: Str | is_machine: Bool {
 }
 
 test "any sensible edit is saved in place, and no other" (
-  plan: Plan,
+  blueprint: Blueprint,
   at: u8,
   first: Typed,
   second: Typed,
   third: Typed,
 ) {
-  before = plan.museum()
+  before = blueprint.museum()
   place = Int(at) % before.items.size
   original = before.items[place]
   kind = original.kind()
@@ -140,11 +140,11 @@ fn meddle(edit museum: Museum, target: Item, meddling: Meddling) {
 }
 
 test "whatever another tab has done, an untouched form leaves it so" (
-  plan: Plan,
+  blueprint: Blueprint,
   at: u8,
   meddling: Meddling,
 ) {
-  before = plan.museum()
+  before = blueprint.museum()
   original = before.items[Int(at) % before.items.size]
   form = of(before, original)
   is_echo = original.role is :translator(tool) and tool.from == tool.to

@@ -1,4 +1,5 @@
-// Small generated museums, and other things that several files' tests use.
+// The museums that several files' tests use, and ways to look into them. The steps that page tests
+// share are in browsing.tests.
 import json
 import random
 import ./chain { Id }
@@ -18,18 +19,18 @@ pub type Sketch =
 // wrong code gives the wrong score.
 pub fn museum_of(sketches: [Sketch]) -> Museum {
   var museum = Museum()
-  for id in 1..=3 { add(edit museum, :machine, id > 1) }
-  for _ in 4..=6 { add(edit museum, :language, false) }
+  for id in 1..=3 { add(edit museum, :machine, is_lost: id > 1) }
+  for _ in 4..=6 { add(edit museum, :language) }
   for written_in in 1..=6 {
-    for _ in 0..written_in { add(edit museum, :exhibit(Exhibit { written_in }), false) }
+    for _ in 0..written_in { add(edit museum, :exhibit(Exhibit { written_in })) }
   }
 
   for sketch in sketches {
     match sketch {
       :translator(from, to, written_in, is_lost) =>
-        add(edit museum, :translator(Translator { from, to, written_in }), is_lost)
+        add(edit museum, :translator(Translator { from, to, written_in }), is_lost: is_lost)
       :emulator(imitates, written_in, is_lost) =>
-        add(edit museum, :emulator(Emulator { imitates, written_in }), is_lost)
+        add(edit museum, :emulator(Emulator { imitates, written_in }), is_lost: is_lost)
     }
   }
 
@@ -38,9 +39,9 @@ pub fn museum_of(sketches: [Sketch]) -> Museum {
 
 // A museum as a file might hold it. Any of its machines may work, and the seed decides its ids and
 // the order of its items.
-pub data Plan { sketches: List<Sketch>, gone: (Bool, Bool, Bool), seed: u32 }
+pub data Blueprint { sketches: List<Sketch>, gone: (Bool, Bool, Bool), seed: u32 }
 
-pub fn Plan.museum(self) -> Museum {
+pub fn Blueprint.museum(self) -> Museum {
   var items = museum_of(@sketches).items
   for at, is_gone in [@gone.0, @gone.1, @gone.2] { items[at].is_lost = is_gone }
 
@@ -49,7 +50,7 @@ pub fn Plan.museum(self) -> Museum {
   rng.shuffle(edit ids)
   items = items.map(entry => renumbered(entry, id => ids[id - 1]))
   rng.shuffle(edit items)
-  json.try_decode<Museum>(file_of(items)) else panic("the plan isn't a museum")
+  json.try_decode<Museum>(file_of(items)) else panic("the blueprint isn't a museum")
 }
 
 fn renumbered(entry: Item, new_id: fn(Id) -> Id) -> Item {
@@ -72,17 +73,17 @@ fn renumbered(entry: Item, new_id: fn(Id) -> Id) -> Item {
 // from Ash to Mill code. The first road's are A1, A2 and so on, and the second's are B1, B2.
 pub fn with_roads(lengths: [Int]) -> Museum {
   var museum = Museum()
-  mill = add_named(edit museum, "Mill", :machine)
-  ash = add_named(edit museum, "Ash", :language)
-  _ = add_named(edit museum, "Sums", :exhibit(Exhibit { written_in: ash }))
+  mill = add(edit museum, :machine, name: "Mill")
+  ash = add(edit museum, :language, name: "Ash")
+  add(edit museum, :exhibit(Exhibit { written_in: ash }), name: "Sums")
   for road, length in lengths {
     letters = "{Char(u8('A' + road % 26))}".repeat(road / 26 + 1)
     var from = ash
     for step in 1..=length {
       name = "{letters}{step}"
-      to = if step == length { mill } else { add_named(edit museum, "After {name}", :language) }
+      to = if step == length { mill } else { add(edit museum, :language, name: "After {name}") }
       role = Role.translator(Translator { from, to, written_in: mill })
-      _ = add_named(edit museum, name, role, is_lost: true)
+      add(edit museum, role, name: name, is_lost: true)
       from = to
     }
   }
@@ -95,23 +96,23 @@ pub fn with_roads(lengths: [Int]) -> Museum {
 // exhibit and a lost translator of its own.
 pub fn with_groves(groves: Int) -> Museum {
   var museum = Museum()
-  mill = add_named(edit museum, "Mill", :machine)
-  ash = add_named(edit museum, "Ash", :language)
-  birch = add_named(edit museum, "Birch", :language)
-  cedar = add_named(edit museum, "Cedar", :language)
+  mill = add(edit museum, :machine, name: "Mill")
+  ash = add(edit museum, :language, name: "Ash")
+  birch = add(edit museum, :language, name: "Birch")
+  cedar = add(edit museum, :language, name: "Cedar")
   for written_in in [ash, ash, ash, ash, cedar, cedar] {
-    add(edit museum, :exhibit(Exhibit { written_in }), false)
+    add(edit museum, :exhibit(Exhibit { written_in }))
   }
 
   for (name, from, to) in [("A", ash, birch), ("B", birch, mill), ("C", cedar, mill)] {
     role = Role.translator(Translator { from, to, written_in: mill })
-    _ = add_named(edit museum, name, role, is_lost: true)
+    add(edit museum, role, name: name, is_lost: true)
   }
 
   for grove in 1..=groves {
-    from = add_named(edit museum, "Grove {grove}", :language)
-    add(edit museum, :exhibit(Exhibit { written_in: from }), false)
-    add(edit museum, :translator(Translator { from, to: mill, written_in: mill }), true)
+    from = add(edit museum, :language, name: "Grove {grove}")
+    add(edit museum, :exhibit(Exhibit { written_in: from }))
+    add(edit museum, :translator(Translator { from, to: mill, written_in: mill }), is_lost: true)
   }
 
   museum
@@ -123,9 +124,9 @@ pub fn with_groves(groves: Int) -> Museum {
 pub fn thicket(seed: u32, lost_tools: Int) -> Museum {
   codes = lost_tools * 2 / 3 + 3
   var rng = random.new(seed), museum = Museum()
-  for id in 1..=codes { add(edit museum, :machine, id > 1) }
+  for id in 1..=codes { add(edit museum, :machine, is_lost: id > 1) }
   for written_in in 1..=codes {
-    for _ in 0..rng.below(3) { add(edit museum, :exhibit(Exhibit { written_in }), false) }
+    for _ in 0..rng.below(3) { add(edit museum, :exhibit(Exhibit { written_in })) }
   }
 
   var served = List.filled_by(lost_tools + 3, at => 2 + at % (codes - 1))
@@ -138,25 +139,21 @@ pub fn thicket(seed: u32, lost_tools: Int) -> Museum {
       :translator(Translator { from, to: 1 + rng.below(from - 1), written_in })
     }
 
-    id = add_named(edit museum, "Tool {at}", role, is_lost: at < lost_tools)
+    id = add(edit museum, role, name: "Tool {at}", is_lost: at < lost_tools)
     museum.set_given_up(id, rng.below(8) == 0)
   }
 
   museum
 }
 
-fn add_named(edit museum: Museum, name: Str, role: Role, is_lost: Bool = false) -> Id {
+// An item that's given no name goes by its id, as in "Item 7".
+pub fn add(edit museum: Museum, role: Role, name: Str? = none, is_lost: Bool = false) -> ignorable Id {
   id = museum.unused_id()
-  museum.put(Item { id, name, role, is_lost })
+  museum.put(Item { id, name: name else "Item {id}", role, is_lost })
   id
 }
 
 pub fn file_of(items: List<Item>) -> Text { "\{\"items\":{json.encode(items)}}" }
-
-pub fn add(edit museum: Museum, role: Role, is_lost: Bool) {
-  id = museum.unused_id()
-  museum.put(Item { id, name: "Item {id}", role, is_lost })
-}
 
 pub fn named(museum: Museum, name: Str) -> Item {
   museum.items.first_where(entry => entry.name == name) else panic("nothing is named {name}")

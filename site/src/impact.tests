@@ -1,5 +1,5 @@
 import ./by_hand { at_hand, needs_to_run, running_codes }
-import ./helpers { Plan }
+import ./helpers { Blueprint }
 
 // The code that an item is, that it's a tool for, or for an exhibit, that it's written in.
 fn code_of(entry: Item) -> Id {
@@ -26,8 +26,10 @@ fn change_by_hand(museum: Museum, subject: Item, question: Question) -> List<Ite
   }
 }
 
-test "what any item would bring back or keeps alive is what a curator would see" (plan: Plan) {
-  museum = plan.museum()
+test "what any item would bring back or keeps alive is what a curator would see" (
+  blueprint: Blueprint,
+) {
+  museum = blueprint.museum()
   before = running_codes(at_hand(museum.items))
   for subject in museum.items {
     effect = of(museum, subject)

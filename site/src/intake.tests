@@ -1,6 +1,6 @@
 import ./by_hand
 import ./draft
-import ./helpers { Plan, file_of, museum_of }
+import ./helpers { Blueprint, file_of, museum_of }
 import ./sample
 import ./wording
 
@@ -19,9 +19,11 @@ test "a file's stray spaces are dropped, and so is a mark on what can't be lost"
   expect opened.items == [Item { id: 7, name: "Loom", role: :language, note: "Old." }]
 }
 
-test "a file keeps the marks of lost tools that are given up, and drops any other" (plan: Plan) {
-  items =
-    plan.museum().items.filter(it => not (it.role is :translator(tool) and tool.from == tool.to))
+test "a file keeps the marks of lost tools that are given up, and drops any other" (
+  blueprint: Blueprint,
+) {
+  items = blueprint.museum().items
+    .filter(it => not (it.role is :translator(tool) and tool.from == tool.to))
   opened = read_file(file_of(items.map(entry => Item { ..entry, is_given_up: true })))
   expect opened.items
     == items.map(entry => Item { ..entry, is_given_up: by_hand.is_lost_tool(entry) })
@@ -64,8 +66,8 @@ fn described(museum: Museum) -> List<Text> {
   museum.items.map(entry => "{entry.name}: {wording.job(museum, entry)}, {entry.is_lost}").sorted()
 }
 
-test "a file gives just what typing its entries would" (plan: Plan, at: u8, slip: Slip) {
-  items = plan.museum().items
+test "a file gives just what typing its entries would" (blueprint: Blueprint, at: u8, slip: Slip) {
+  items = blueprint.museum().items
   text = file_of(with_slip(items, Int(at) % items.size, slip))
   source = json.try_decode<Museum>(text) else panic("a slip breaks no reference")
   from_file = some(described(read_file(text))) catch _ { none }

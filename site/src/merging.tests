@@ -1,6 +1,6 @@
 import json
 import ./by_hand
-import ./helpers { Plan, add, file_of, museum_of, named }
+import ./helpers { Blueprint, add, file_of, museum_of, named }
 import ./museum { max_items }
 import ./sample
 
@@ -69,7 +69,7 @@ test "a language isn't merged once it has changed or gone" {
 
 test "a full catalogue can be merged" {
   var museum = sample.collection()
-  while museum.items.size < max_items { add(edit museum, :language, false) }
+  while museum.items.size < max_items { add(edit museum, :language) }
 
   expect outcome(museum, museum.item(max_items), "Nowhere") == "“Nowhere” isn't listed."
   expect outcome(museum, museum.item(max_items), "Quill") == "merged into Quill"
@@ -88,11 +88,11 @@ fn retyped(items: [Item], language: Id, chosen: Id) -> Text {
 }
 
 test "a merge gives what retyping would, darkens nothing, and is refused if a file would be" (
-  plan: Plan,
+  blueprint: Blueprint,
   picks: (u8, u8),
 ) {
-  sensible = plan.sketches.filter(it => not (it is :translator(from, to, _, _) and from == to))
-  before = Plan { ..plan, sketches: sensible }.museum()
+  sensible = blueprint.sketches.filter(it => not (it is :translator(from, to, _, _) and from == to))
+  before = Blueprint { ..blueprint, sketches: sensible }.museum()
   language = before.of_kind(:language)[picks.0 % 3]
   chosen = before.items.filter(it => it.kind().is_code() and it != language)[picks.1 % 5]
   expected = some(intake.read_file(retyped(before.items, language.id, chosen.id))) catch _ { none }

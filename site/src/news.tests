@@ -3,7 +3,7 @@ import ./item { Exhibit }
 
 test "an exhibit that's added or removed hasn't come back to life or gone dark" {
   var larger = museum_of([])
-  add(edit larger, :exhibit(Exhibit { written_in: 1 }), false)
+  add(edit larger, :exhibit(Exhibit { written_in: 1 }))
   expect of(museum_of([]), larger) is none and of(larger, museum_of([])) is none
 }
 

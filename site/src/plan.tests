@@ -1,5 +1,5 @@
 import ./by_hand { at_hand, running_exhibits }
-import ./helpers { Plan, thicket, with_groves }
+import ./helpers { Blueprint, thicket, with_groves }
 import ./ranking { most_wanted }
 
 fn plans_for(museum: Museum, limit: Size) -> List<SearchPlan> {
@@ -52,7 +52,7 @@ test "a plan does just what it says when it's followed by hand" (seed: u32, limi
   for allowance in [2, 6] { follow(museum, plans[allowance]) }
 }
 
-test "so it does whichever machines work, and however the items are listed" (drawn: Plan) {
-  plans = plans_for(drawn.museum(), 100)
-  follow(drawn.museum(), plans[6])
+test "so it does whichever machines work, and however the items are listed" (blueprint: Blueprint) {
+  plans = plans_for(blueprint.museum(), 100)
+  follow(blueprint.museum(), plans[6])
 }

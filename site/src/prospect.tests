@@ -1,6 +1,6 @@
 import random
 import ./by_hand { at_hand, running_codes }
-import ./helpers { Code, Plan, Sketch, add, museum_of, named, with_roads }
+import ./helpers { Blueprint, Code, Sketch, add, museum_of, named, with_roads }
 import ./item { Emulator, Exhibit, Role, Translator }
 import ./sample
 
@@ -27,8 +27,8 @@ test "no tool of a set can be left out" (sketches: List<Sketch>, goal: Code, oth
   }
 }
 
-test "the advice on an exhibit holds when it's tried by hand" (plan: Plan) {
-  museum = plan.museum()
+test "the advice on an exhibit holds when it's tried by hand" (blueprint: Blueprint) {
+  museum = blueprint.museum()
   lost = museum.items.filter(by_hand.is_lost_tool).map(tool => tool.id)
   for code in museum.items.filter(entry => entry.role is :machine | :language) {
     outlook = find(museum, [code.id])
@@ -55,8 +55,8 @@ fn lights_up(museum: Museum, found: [Id], code: Id) -> Bool {
 // that they run, so the last codes take several finds, by ways that cross and share tools.
 fn tangle(seed: u32) -> Museum {
   var rng = random.new(seed), museum = Museum()
-  for id in 1..=8 { add(edit museum, :machine, id > 1) }
-  for written_in in 1..=8 { add(edit museum, :exhibit(Exhibit { written_in }), false) }
+  for id in 1..=8 { add(edit museum, :machine, is_lost: id > 1) }
+  for written_in in 1..=8 { add(edit museum, :exhibit(Exhibit { written_in })) }
 
   var codes = List.filled_by(14, at => 2 + at % 7)
   rng.shuffle(edit codes)
@@ -69,7 +69,7 @@ fn tangle(seed: u32) -> Museum {
       :translator(Translator { from, to, written_in })
     }
 
-    add(edit museum, role, at % 5 != 0)
+    add(edit museum, role, is_lost: at % 5 != 0)
   }
 
   museum
@@ -121,8 +121,8 @@ test "lost tools that have no bearing on an exhibit don't use up the search" {
   var museum = with_roads([4, 10])
   for _ in 0..200 {
     from = museum.unused_id()
-    add(edit museum, :language, false)
-    add(edit museum, :translator(Translator { from, to: 1, written_in: 1 }), true)
+    add(edit museum, :language)
+    add(edit museum, :translator(Translator { from, to: 1, written_in: 1 }), is_lost: true)
   }
 
   shortest = ["A1", "A2", "A3", "A4"].map(name => named(museum, name).id)

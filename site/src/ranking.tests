@@ -1,5 +1,5 @@
 import ./by_hand { at_hand, running_exhibits }
-import ./helpers { Plan, Sketch, museum_of, names }
+import ./helpers { Blueprint, Sketch, museum_of, names }
 import ./sample
 
 fn check_scores(museum: Museum) {
@@ -19,12 +19,14 @@ test "scores match what a curator would get by hand" (sketches: List<Sketch>) {
   check_scores(museum_of(sketches))
 }
 
-test "so they do whichever machines work, and however the items are listed" (plan: Plan) {
-  check_scores(plan.museum())
+test "so they do whichever machines work, and however the items are listed" (blueprint: Blueprint) {
+  check_scores(blueprint.museum())
 }
 
-test "marking a tool as found lights its exhibits, and marking it lost undoes that" (plan: Plan) {
-  before = plan.museum()
+test "marking a tool as found lights its exhibits, and marking it lost undoes that" (
+  blueprint: Blueprint,
+) {
+  before = blueprint.museum()
   ran = running_exhibits(at_hand(before.items))
   for row in most_wanted(before) {
     var after = copy before

@@ -1,5 +1,5 @@
 import ./by_hand
-import ./helpers { Plan, add, thicket, with_groves }
+import ./helpers { Blueprint, add, thicket, with_groves }
 import ./item { Translator }
 import ./ranking { most_wanted }
 import ./sample
@@ -52,8 +52,10 @@ test "no set revives more, or as many with fewer tools, when each is tried by ha
   check_against_every_set(thicket(seed, 8))
 }
 
-test "a shortlist is sound whichever machines work, and however the items are listed" (plan: Plan) {
-  check_floors(plan.museum(), lists_for(plan.museum()))
+test "a shortlist is sound whichever machines work, and however the items are listed" (
+  blueprint: Blueprint,
+) {
+  check_floors(blueprint.museum(), lists_for(blueprint.museum()))
 }
 
 test "so it is wherever the search is cut short" (seed: u32, limit: u8) {
@@ -80,8 +82,8 @@ test "lost tools that could revive nothing don't use up the search" {
   var museum = with_groves(5)
   for _ in 0..200 {
     from = museum.unused_id()
-    add(edit museum, :language, false)
-    add(edit museum, :translator(Translator { from, to: 1, written_in: 1 }), true)
+    add(edit museum, :language)
+    add(edit museum, :translator(Translator { from, to: 1, written_in: 1 }), is_lost: true)
   }
 
   expect lists_for(museum).all(list => list.is_best)

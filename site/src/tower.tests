@@ -1,5 +1,5 @@
 import ./by_hand { at_hand, has_stack, needs_to_run, running_codes }
-import ./helpers { Code, Plan, Sketch, museum_of, named }
+import ./helpers { Blueprint, Code, Sketch, museum_of, named }
 import ./item { Translator }
 import ./sample
 
@@ -91,8 +91,8 @@ fn full_height(built: Tower, block: Block) -> Int {
   1 + (under.map(other => full_height(built, other)).max() else 0)
 }
 
-test "no stack is lower than the one that's drawn" (plan: Plan, finds_all: Bool) {
-  museum = plan.museum()
+test "no stack is lower than the one that's drawn" (blueprint: Blueprint, finds_all: Bool) {
+  museum = blueprint.museum()
   found = museum.lost_tools().filter(_ => finds_all).map(tool => tool.id)
   usable = at_hand(museum.items, found: found)
   for subject in museum.items.filter(entry => entry.role is :machine | :language) {
@@ -114,8 +114,8 @@ fn holds_up_tool_for(museum: Museum, built: Tower, block: Block, code: Id) -> Bo
     )
 }
 
-test "whatever is centered, each block and each gap tells the truth" (plan: Plan) {
-  museum = plan.museum()
+test "whatever is centered, each block and each gap tells the truth" (blueprint: Blueprint) {
+  museum = blueprint.museum()
   survivors = at_hand(museum.items)
   running = running_codes(survivors)
   for subject in museum.items {
@@ -141,14 +141,10 @@ test "whatever is centered, each block and each gap tells the truth" (plan: Plan
 
 test "a tower stays small when each translator needs the two before it" {
   var museum = Museum()
-  for _ in 1..=2 { helpers.add(edit museum, :machine, false) }
-  for _ in 3..=40 { helpers.add(edit museum, :language, false) }
+  for _ in 1..=2 { helpers.add(edit museum, :machine) }
+  for _ in 3..=40 { helpers.add(edit museum, :language) }
   for from in 3..=40 {
-    helpers.add(
-      edit museum,
-      :translator(Translator { from, to: from - 1, written_in: from - 2 }),
-      false,
-    )
+    helpers.add(edit museum, :translator(Translator { from, to: from - 1, written_in: from - 2 }))
   }
 
   check_tower(museum, museum.item(40), [])
