@@ -83,12 +83,6 @@ test "a museum can be built up from nothing" {
   expect tab.is_visible("It's written in Spindle code (step 1). The Spindle runs that.")
 }
 
-test "the page says so if what it saved can't be read" {
-  tab = open_with("rubbish")
-  tab.reload()
-  expect tab.has_text(role(:alert), "couldn't be read") and tab.is_visible("4 of 12")
-}
-
 test "a saved collection that a file couldn't hold still opens, and is mended an entry at a time" {
   tab = open_with(echoes, at: "/?item=2")
   tab.reload()

@@ -114,6 +114,26 @@ test "after any change, there's a warning just if what's on show isn't what's sa
   expect is_full or not is_warned
 }
 
+test "a change that the browser couldn't keep isn't lost to a reload without a question" {
+  tab = open_tab(address_of("First Egg"))
+  tab.set_storage_full(true)
+  tab.click("Mark as found")
+  tab.click(css(".wanted strong", text: "Plainsong"))
+  tab.back()
+  tab.forward()
+  expect tab.texts(css(".centerpiece h2")) == ["Plainsong"] and tab.browser_messages().is_empty()
+
+  is_still_full = each(true, false)
+  tab.set_storage_full(is_still_full)
+  tab.click("Mark as found")
+  tab.reload()
+  if is_still_full {
+    expect tab.browser_messages() == ["Leave site?"]
+  } else {
+    expect tab.browser_messages().is_empty() and tally(tab) == "7 of 12"
+  }
+}
+
 test "the warning is in sight wherever the page is scrolled to" {
   tab = open_tab(address_of("Clockwork Ghost"))
   tab.resize(320, 568)
