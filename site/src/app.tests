@@ -39,6 +39,15 @@ test "that goes for an emulator too, and whether or not the code that a tool wri
   expect tab.texts(css(".wanted li:has(.danger) strong")) == ["Item 29"]
 }
 
+test "the window's title names the centered item, or else the screen" {
+  tab = open_tab(address_of("Birdcage"))
+  expect tab.title() == "Birdcage · Getting Old Code Running"
+  for screen in ["Catalogue", "Search plan"] {
+    tab.click(css("nav a", text: screen))
+    expect tab.title() == "{screen} · Getting Old Code Running"
+  }
+}
+
 test "any item can be centered by typing its name" {
   tab = open_tab("/")
   center(tab, "ouro")

@@ -1,6 +1,6 @@
 import test_tabs { BrowserTab, css, open_tab, role }
 import unicode
-import ./browsing { drop, open_with }
+import ./browsing { drop, open_with, tally }
 import ./helpers { Blueprint, add, address_of }
 import ./item { Exhibit, Item, Translator }
 
@@ -49,6 +49,26 @@ test "a bad file is refused, and the collection stays" {
   tab.click("Close")
   expect tab.is_visible("4 of 12") and tab.is_disabled("Undo")
 }
+
+fn expect_refusal(contents: [u8], reason: Str) {
+  tab = open_tab("/")
+  drop(tab, contents)
+  expect tab.texts(role(:alert)) == ["That file wasn't opened. {reason}"]
+  tab.click("Close")
+  expect tally(tab) == "4 of 12" and tab.count(css(".lit")) == 4 and tab.is_disabled("Undo")
+}
+
+test "a file is only too large once it's over 20 MB" {
+  set_time_limit(120s)
+
+  (spaces, reason) = each(
+    (20_000_001, "It's larger than 20 MB."),
+    (20_000_000, "It isn't a collection, or it has been damaged."),
+  )
+  expect_refusal(" ".repeat(spaces), reason)
+}
+
+test "a file that isn't text is refused" { expect_refusal([0xff, 0xfe, 0xfd], "It isn't text.") }
 
 test "the curator's own work is only replaced if she agrees" {
   tab = open_tab(address_of("First Egg"))
@@ -179,12 +199,7 @@ test "a huge file is refused without hanging the page" {
 
 test "a file with one item too many isn't called damaged" {
   items = List.filled_by(501, id => Item { id, name: "{id}", role: :language })
-  tab = open_tab("/")
-  drop(tab, helpers.file_of(items))
-  expect tab.texts(role(:alert))
-    == ["That file wasn't opened. A collection can hold up to 500 items."]
-  tab.click("Close")
-  expect tab.count(css(".lit")) == 4
+  expect_refusal(helpers.file_of(items), "A collection can hold up to 500 items.")
 }
 
 const look_alikes: List<Item> = [
@@ -195,12 +210,7 @@ const look_alikes: List<Item> = [
 ]
 
 test "a file with two machines that can't be told apart is refused" {
-  tab = open_tab("/")
-  drop(tab, helpers.file_of(look_alikes[..2]))
-  expect tab.texts(role(:alert))
-    == ["That file wasn't opened. Two items can't both go by “Heron II”."]
-  tab.click("Close")
-  expect tab.is_visible("4 of 12") and tab.is_disabled("Undo")
+  expect_refusal(helpers.file_of(look_alikes[..2]), "Two items can't both go by “Heron II”.")
 }
 
 fn download_warnings(tab: BrowserTab) -> List<Text> {

@@ -22,6 +22,16 @@ pub fn add_exhibit(tab: BrowserTab, name: Str, written_in: Str = "Slate") {
   tab.press("enter")
 }
 
+pub fn add_translator(tab: BrowserTab, name: Str, from: Str, to: Str, written_in: Str) {
+  tab.click("Add")
+  tab.click("Translator")
+  tab.type("Name", name)
+  tab.type("Translates from", from)
+  tab.type("Translates into", to)
+  tab.type("Written in", written_in)
+  tab.press("enter")
+}
+
 // Opens a file, by dropping it on the collection's dialog.
 pub fn drop(tab: BrowserTab, contents: [u8]) {
   tab.add_file("collection.json", "application/json", contents)

@@ -1,5 +1,5 @@
 import test_tabs { css, open_tab }
-import ./browsing { scores, tally }
+import ./browsing { center, scores, tally }
 import ./helpers { address_of }
 
 with test_tabs
@@ -31,6 +31,47 @@ test "the finds in a mended chain are marked together, and undone together" {
   expect tally(tab) == "4 of 12" and tab.is_disabled("Undo")
   tab.click("Redo")
   expect tally(tab) == "5 of 12" and tab.is_disabled("Redo")
+}
+
+test "Undo reaches back just 100 changes" {
+  set_time_limit(120s)
+
+  tab = open_tab(address_of("Clockwork Ghost"))
+  for press in 0..101 {
+    tab.click(if press % 2 == 0 { "Mark as found" } else { "Mark as lost" })
+  }
+
+  expect tally(tab) == "8 of 12"
+  for _ in 0..100 {
+    expect tab.is_enabled("Undo")
+    tab.click("Undo")
+  }
+
+  expect tab.is_disabled("Undo") and tally(tab) == "8 of 12"
+}
+
+test "a removal says that Undo brings it back, and a new change leaves nothing to redo" {
+  tab = open_tab(address_of("Birdcage"))
+  tab.click("Edit")
+  tab.click("Remove")
+  expect tab.is_visible("Birdcage was removed. Undo brings it back.") and tally(tab) == "2 of 12"
+  tab.click("Undo")
+  expect tab.is_enabled("Redo")
+  center(tab, "Plainsong")
+  tab.click("Give up on it")
+  expect tab.is_disabled("Redo")
+}
+
+test "one message names the exhibits that a change lights, and those that it darkens" {
+  tab = open_tab(address_of("Birdcage"))
+  tab.click("Edit")
+  tab.type("Imitates", "Orrery")
+  tab.press("enter")
+  expect tab.is_visible(
+    "Star Almanac, Tartan Maker and Love Letters came back to life. "
+      + "Moth & Candle and Pocket Pond went dark."
+  )
+  expect tally(tab) == "5 of 12"
 }
 
 test "when the last machine fails, everything goes dark and no find helps" {

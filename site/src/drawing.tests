@@ -1,4 +1,5 @@
 import test_tabs { BrowserTab, css, open_tab }
+import ./browsing { add_translator }
 import ./helpers { file_of }
 import ./item { Item, Translator }
 
@@ -13,13 +14,7 @@ fn is_in_order(tab: BrowserTab) -> Bool {
 
 test "a translator's arrow points at what it writes, between names that go right to left" {
   tab = open_tab("/")
-  tab.click("Add")
-  tab.click("Translator")
-  tab.type("Name", "Scribe")
-  tab.type("Translates from", "אלף")
-  tab.type("Translates into", "בית")
-  tab.type("Written in", "Slate")
-  tab.press_in("Name", "enter")
+  add_translator(tab, "Scribe", "אלף", "בית", "Slate")
   expect tab.texts(css(".subject .detail tspan")) == ["אלף", "→", "בית"] and is_in_order(tab)
 
   tab.click(css(".block .title", text: "Slatemill"))

@@ -1,6 +1,6 @@
 import test_tabs { css, open_tab, role }
-import ./browsing { add_exhibit, scores }
-import ./helpers { address_of }
+import ./browsing { add_exhibit, open_with, scores }
+import ./helpers { address_of, file_of }
 
 with test_tabs
 
@@ -48,6 +48,27 @@ test "an exhibit brings its new language with it, and one Undo takes both away" 
   tab.click("Cancel")
   tab.click("Undo")
   expect tab.is_visible("4 of 12") and tab.is_disabled("Undo")
+}
+
+test "the form says that a new name in Imitates will be a machine that's gone" {
+  tab = open_tab("/")
+  tab.click("Add")
+  tab.click("Emulator")
+  tab.type("Imitates", "Spindle")
+  expect tab.texts(css(".hint"))
+    == ["“Spindle” is new, and will be added as a machine that's gone."]
+}
+
+test "a full catalogue refuses another item, and the form keeps what was typed" {
+  set_time_limit(120s)
+
+  tab = open_with(file_of(List.filled_by(500, id => Item { id, name: "{id}", role: :language })))
+  tab.click("Add")
+  tab.click("Language")
+  tab.type("Name", "Yarn")
+  tab.click("Save")
+  expect tab.texts(role(:alert)) == ["The catalogue is full. It holds 500 items."]
+  expect tab.value("Name") == "Yarn"
 }
 
 test "a mistake keeps what was typed, and Cancel forgets it" {

@@ -147,7 +147,12 @@ pub fn thicket(seed: u32, lost_tools: Int) -> Museum {
 }
 
 // An item that's given no name goes by its id, as in "Item 7".
-pub fn add(edit museum: Museum, role: Role, name: Str? = none, is_lost: Bool = false) -> ignorable Id {
+pub fn add(
+  edit museum: Museum,
+  role: Role,
+  name: Str? = none,
+  is_lost: Bool = false,
+) -> ignorable Id {
   id = museum.unused_id()
   museum.put(Item { id, name: name else "Item {id}", role, is_lost })
   id

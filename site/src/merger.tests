@@ -1,5 +1,5 @@
 import test_tabs { BrowserTab, css, open_tab, role }
-import ./browsing { add_exhibit, center, drop, fits, scores, stored, tally }
+import ./browsing { add_exhibit, add_translator, center, drop, fits, scores, stored, tally }
 import ./helpers { address_of, named }
 import ./sample
 
@@ -78,13 +78,7 @@ test "a merge into a machine's code leaves the machine gone, and a tool given up
 
 test "a translator with both ends misspelled works once both are merged" {
   tab = open_tab("/")
-  tab.click("Add")
-  tab.click("Translator")
-  tab.type("Name", "Abacus")
-  tab.type("Translates from", "Talley")
-  tab.type("Translates into", "Slat")
-  tab.type("Written in", "Quill")
-  tab.press("enter")
+  add_translator(tab, "Abacus", "Talley", "Slat", "Quill")
 
   merge(tab, "Talley", "Tally")
   expect tally(tab) == "4 of 12"

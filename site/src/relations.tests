@@ -53,3 +53,9 @@ test "a tool isn't said to keep alive what another could run" {
   expect effect_of("Unraveler") == ["Without it, no exhibit would go dark."]
   expect effect_of("Clockwork Ghost") == ["Without it, 1 exhibit would go dark.", "Star Almanac"]
 }
+
+test "a survivor also lists the codes and tools that would fall out of use" {
+  tab = open_tab(address_of("Birdcage"))
+  expect tab.texts(css(".effect .muted, .effect .others li"))
+    == ["These would fall out of use:", "Wren", "Fable", "Aesop"]
+}

@@ -1,4 +1,6 @@
-import test_tabs { css, open_tab, wait }
+import test_tabs { BrowserTab, css, open_tab, wait }
+import ./browsing { add_translator, tally }
+import ./helpers { address_of }
 
 with test_tabs
 
@@ -21,6 +23,31 @@ test "a broken chain shows its gap, and has no steps" {
   tab.click("The Oracle, dark")
   expect tab.texts(css(".block.stuck .title")) == ["↻ Ouro", "Ouroboros", "The Oracle"]
   expect tab.count(css(".block .step")) == 0
+}
+
+// Each block's title and then its second line, from the floor up.
+fn block_words(tab: BrowserTab) -> List<Text> { tab.texts(css(".block :is(.title, .detail)")) }
+
+test "a gap says whether it's a machine or a translator that's missing" {
+  expect block_words(open_tab(address_of("Orrery")))
+    == ["Orrery", "none still works", "Any program", "whatever it does"]
+  expect block_words(open_tab(address_of("Harbor Payroll")))
+    == ["Tally", "no translator survives", "Harbor Payroll", "exhibit"]
+}
+
+test "a tool that's needed twice is stacked once, and has one step" {
+  tab = open_tab("/")
+  add_translator(tab, "Abacus", "Tally", "Quill", "Fable")
+  expect tally(tab) == "5 of 12"
+  expect block_words(tab).chunks(2).filter(it => it[0] == "Quillpress").map(it => it[1])
+    == ["Quill → Heron II code", "← stacked as on the left"]
+
+  steps = tab.texts(css(".steps strong"))
+  expect steps.size == 7 and steps[4] == "Start Quillpress"
+  expect steps.count(step => step == "Start Quillpress") == 1
+
+  stacked = tab.bounding_box(css(".block .detail", text: "Quill → Heron II code"))
+  expect stacked.x < tab.bounding_box(css(".block .detail", text: "← stacked as on the left")).x
 }
 
 test "a click on a block centers its item, and Back returns" {
