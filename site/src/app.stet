@@ -6,13 +6,13 @@ import widgets/tooltips
 import ./address
 import ./catalogue { Catalogue }
 import ./centerpiece { Centerpiece }
-import ./collection
 import ./editor { Editor }
 import ./gallery { Gallery }
 import ./masthead { Masthead }
 import ./merger { Merger }
 import ./planner { Planner }
 import ./salvage { Salvage }
+import ./saving
 import ./unreadable
 import ./unsaved { UnsavedWarning }
 import ./wanted { MostWanted }
@@ -23,18 +23,18 @@ const config = site.Config { base: "./" }
 claim before unreadable.erase() { dialog.confirm returned true }
 
 // The collection is only saved in one place, after a look for another tab's save.
-claim never uses Storage.set except [collection.keep, unreadable.erase]
-claim before collection.keep(_) { collection.catch_up called }
+claim never uses Storage.set except [saving.keep, unreadable.erase]
+claim before saving.keep(_) { saving.catch_up called }
 
 // No move is stopped in order to be made again, since Chromium then loses presses of Back.
 claim never uses router.Screens.next_held_move
 
 view Page() {
   <div class="page">
-    if collection.is_unsaved { <UnsavedWarning/> }
+    if not saving.is_saved { <UnsavedWarning/> }
     <Masthead/>
     <Gallery/>
-    if collection.has_unreadable { <Salvage/> }
+    if saving.has_unreadable { <Salvage/> }
     <main class="explorer">
       if address.shows_catalogue {
         <Catalogue/>

@@ -8,6 +8,7 @@ import ./collection
 import ./intake { Problem }
 import ./museum { Museum }
 import ./sample
+import ./saving
 
 // A browser keeps about five million letters, and each may take three bytes in a file.
 const most_megabytes = 20
@@ -43,7 +44,7 @@ pub view Archive(on.close) {
     <div class="stack">
       <h2 id="archive-title">"Your collection"</h2>
       <p>
-        if collection.is_unsaved {
+        if not saving.is_saved {
           "Its latest changes aren't saved. Download it to keep them."
         } else {
           "It's kept in this browser only. Download it to keep a copy, or to give it to someone."

@@ -6,6 +6,7 @@ import ./address
 import ./archive { Archive }
 import ./collection
 import ./editor
+import ./history
 import ./item { Item }
 import ./naming
 import ./symbols { ItemIcon }
@@ -48,7 +49,7 @@ view HistoryButtons() {
     class="ghost icon"
     aria-label="Undo"
     data-tip="Undo"
-    disabled={not collection.can_undo}
+    disabled={not history.can_undo}
     on.click={collection.step_back()}
   >
     <Icon name={icons.undo_2}/>
@@ -57,7 +58,7 @@ view HistoryButtons() {
     class="ghost icon"
     aria-label="Redo"
     data-tip="Redo"
-    disabled={not collection.can_redo}
+    disabled={not history.can_redo}
     on.click={collection.step_forward()}
   >
     <Icon name={icons.redo_2}/>

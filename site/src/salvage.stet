@@ -1,7 +1,7 @@
 // The warning that hands back a save which couldn't be read.
 import browser
 import widgets/dialog
-import ./collection
+import ./saving
 import ./unreadable
 
 pub view Salvage() {
@@ -17,12 +17,12 @@ pub view Salvage() {
     )
 
     // Her answer doesn't cover a save that became unreadable while she was being asked.
-    if is_sure and unreadable.latest() == seen { collection.discard_unreadable() }
+    if is_sure and unreadable.latest() == seen { saving.discard_unreadable() }
   }
 
   <div class="alert warning salvage">
     <p role="alert">
-      if collection.is_stand_in {
+      if saving.is_stand_in {
         "The collection that was saved in this browser couldn't be read, so this is the sample."
       } else {
         "A collection that was saved in this browser couldn't be read."
