@@ -1,8 +1,9 @@
 // What would have to be found before some codes could all be run.
 import ./chain { Id, Part, can_run }
-import ./fewest { Search }
+import ./fewest
 import ./museum { Museum }
 import ./reach { Toolkit }
+import ./search { Search }
 
 part proofs/prospect
 
@@ -101,7 +102,7 @@ fn smallest(museum: Museum, known: [Id], goals: [Id]) -> List<Id> {
 
   search = Search(museum.parts(), lost_parts(museum), goals)
   proof search_speaks_for(museum, search)
-  finds = search.smallest_under(known.size) else return known
+  finds = fewest.smallest_under(search, known.size) else return known
   in_order = search.lost.filter(tool => finds.has(tool))
   ids = in_order.map(tool => tool.id)
   proof pigeonhole(in_order, tool => tool.id, finds.map(tool => tool.id))

@@ -1,10 +1,8 @@
-// The search for the few lost tools that would make the most goals run.
-//
-// As in fewest.stet, it supposes one find at a time, and only one that could be used at once. A
-// goal that's listed twice counts twice.
+// The search for the few lost tools that would make the most of a Search's goals run. A goal that's
+// listed twice counts twice.
 import ./chain { Id, Part, can_run }
-import ./fewest { Search }
 import ./reach { includes, is_settled }
+import ./search { Search, no_end_falls_short }
 
 part proofs/richest
 
@@ -73,6 +71,9 @@ spec fn is_unbeaten(
 }
 
 // Goes on from the codes that are running, without any tool for the codes in `passed`.
+//
+// If its tries run out, the best so far is still of use. So it returns that and leaves `tries_left`
+// at 0, where the one in fewest.stet fails. Callers take a 0 to mean that it was cut short.
 fn go_on(
   search: Search,
   running: Set<Id>,

@@ -1,20 +1,16 @@
 // Which lost tools to look for, when only a few can be.
 import ./chain { Id, Part, can_run }
-import ./fewest { Search, few_tools }
 import ./item { Item }
 import ./museum { Museum }
 import ./prospect { lost_parts }
 import ./ranking { Wanted, is_revived }
 import ./reach { Toolkit }
 import ./richest
+import ./search { Search, few_tools, most_tries }
 
 part proofs/shortlist
 
 pub const largest_allowance = 6
-
-// How many sets one search may try, for an allowance of three or more. It's a count and not a time,
-// so that every computer gives the same answer.
-const most_tries = 10_000
 
 // Unless it `is_best`, the search was cut short.
 pub data Shortlist { tools: List<Id>, is_best: Bool }

@@ -20,12 +20,14 @@ proof fn search_speaks_for(museum: Museum, search: Search) {
   require search.at_hand.parts == museum.parts()
   require are_lost_parts(museum, search.lost)
   claim every count: Int {
-    if search.takes_at_least(count) { takes_at_least(museum, count, search.goals) }
+    if fewest.takes_at_least(search, count) { takes_at_least(museum, count, search.goals) }
   }
 
   prove every ids: List<Id> {
     if are_lost_tools(museum, ids) and would_run(museum, ids, search.goals) {
-      any finds: List<Part> { search.is_choice(finds, ids.size) and search.would_do(finds) }
+      any finds: List<Part> {
+        search.is_choice(finds, ids.size) and fewest.would_do(search, finds)
+      }
     }
   } by {
     finds = search.lost.filter(part => ids.has(part.id))
@@ -39,7 +41,7 @@ proof fn search_speaks_for(museum: Museum, search: Search) {
     }
 
     chain.more_parts_run_more(museum.parts(found: ids), search.parts_with(finds))
-    prove search.is_choice(finds, ids.size) and search.would_do(finds)
+    prove search.is_choice(finds, ids.size) and fewest.would_do(search, finds)
   }
 }
 

@@ -44,5 +44,5 @@ proof fn leading_is_meeting(search: Search, today: Set<Id>, finds: [Part], count
   require every tool in finds { search.lost.has(tool) }
   claim leads_to(search, today, finds, count) == (goals_met_by(search, finds) >= count)
 
-  fewest.leading_is_running(search, today, finds)
+  no_end_falls_short(search, today, finds)
 }
