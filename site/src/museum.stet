@@ -2,6 +2,7 @@
 import json { Json }
 import ./chain { Id, Part, can_run }
 import ./item { Item, Kind, Role }
+import ./reach { Toolkit }
 
 // Every score is worked out again after each change. This limit keeps that quick, and stops a huge
 // file from hanging the page.
@@ -94,6 +95,26 @@ pub fn Museum.parts(self, found: [Id] = []) -> List<Part> {
   }
 
   @items.filter(entry => not entry.is_lost or found.has(entry.id)).filter_map(entry => entry.part())
+}
+
+// The parts that the lost tools would be, once found.
+pub fn Museum.lost_parts(self) -> List<Part> {
+  claim are_lost_parts(self, result) and result.size == @lost_tools().size
+
+  @lost_tools().map(tool => tool.part() else panic("every tool is a part"))
+}
+
+pub spec fn are_lost_parts(museum: Museum, parts: [Part]) -> Bool {
+  parts.all_distinct(part => part.id) and every part: Part {
+    parts.has(part) == any tool in museum.lost_tools() { tool.part() == part }
+  }
+}
+
+// The codes that would run if the lost items in `found` turned up.
+pub fn Museum.running_with(self, found: [Id]) -> Set<Id> {
+  claim every code: Id { result.has(code) == can_run(@parts(found: found), code) }
+
+  Toolkit(@parts(found: found)).running_codes()
 }
 
 // Adds an item, or replaces the one that has its id.

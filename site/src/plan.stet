@@ -4,7 +4,7 @@ import ./item { Item }
 import ./museum { Museum, is_marked, marking_is_as_supposed }
 import ./ranking { is_lit, is_revived }
 import ./reach
-import ./shortlist { Shortlist, revived_by, running_with, sought }
+import ./shortlist { Shortlist, revived_by, sought }
 
 // `adds` has the exhibits that the tool adds to the rows above.
 pub data Row { tool: Item, adds: List<Item> }
@@ -63,7 +63,7 @@ pub fn of(museum: Museum, chosen: Shortlist) -> SearchPlan {
     }
   }
 
-  at_most = running_with(museum, sought(museum))
+  at_most = museum.running_with(sought(museum))
   SearchPlan {
     rows: rows_for(museum, chosen.tools),
     revives: revived_by(museum, chosen.tools),
@@ -95,7 +95,7 @@ fn rows_for(museum: Museum, tools: [Id]) -> List<Row> {
 fn next_row(museum: Museum, above: [Id], rest: [Item]) -> Row? {
   claim if result is some(row) { rest.has(row.tool) and row.follows(museum, above) }
 
-  running = running_with(museum, above)
+  running = museum.running_with(above)
   rest
     .filter(tool => reach.has_all(running, tool.needs()))
     .map(tool => Row { tool, adds: revived_by(museum, above + [tool.id], earlier: above) })

@@ -1,8 +1,8 @@
 // What would have to be found before some codes could all be run.
 import ./chain { Id, Part, can_run }
 import ./fewest
-import ./museum { Museum }
-import ./reach { Toolkit }
+import ./museum { Museum, are_lost_parts }
+import ./reach
 import ./search { Search }
 
 part proofs/prospect
@@ -42,7 +42,7 @@ spec fn takes_at_least(museum: Museum, count: Int, goals: [Id]) -> Bool {
 fn is_enough(museum: Museum, found: [Id], goals: [Id]) -> Bool {
   claim result == would_run(museum, found, goals)
 
-  reach.has_all(Toolkit(museum.parts(found: found)).running_codes(), goals)
+  reach.has_all(museum.running_with(found), goals)
 }
 
 pub fn find(museum: Museum, goals: [Id]) -> Prospect {
@@ -81,7 +81,7 @@ pub fn find(museum: Museum, goals: [Id]) -> Prospect {
   singles = lost.filter(id => is_enough(museum, [id], goals))
   if not singles.is_empty() { return :any_of(singles) }
 
-  known = without_spares(museum, lost, goals)
+  known = only_needed(museum, lost, goals)
   tools = smallest(museum, known, goals) catch _ { return :all_of(known, false) }
   proof smallest_has_no_spare(museum, tools, goals)
   :all_of(tools, true)
@@ -100,7 +100,7 @@ fn smallest(museum: Museum, known: [Id], goals: [Id]) -> List<Id> {
 
   claim if succeeds { are_lost_tools(museum, result) }
 
-  search = Search(museum.parts(), lost_parts(museum), goals)
+  search = Search(museum.parts(), museum.lost_parts(), goals)
   proof search_speaks_for(museum, search)
   finds = fewest.smallest_under(search, known.size) else return known
   in_order = search.lost.filter(tool => finds.has(tool))
@@ -110,20 +110,8 @@ fn smallest(museum: Museum, known: [Id], goals: [Id]) -> List<Id> {
   ids
 }
 
-pub fn lost_parts(museum: Museum) -> List<Part> {
-  claim are_lost_parts(museum, result) and result.size == museum.lost_tools().size
-
-  museum.lost_tools().map(tool => tool.part() else panic("every tool is a part"))
-}
-
-pub spec fn are_lost_parts(museum: Museum, parts: [Part]) -> Bool {
-  parts.all_distinct(part => part.id) and every part: Part {
-    parts.has(part) == any tool in museum.lost_tools() { tool.part() == part }
-  }
-}
-
-// Leaves out each tool that the rest can do without. A different choice might need fewer.
-fn without_spares(museum: Museum, tools: [Id], goals: [Id]) -> List<Id> {
+// Leaves out each tool that the goals would run without. A different choice might need fewer.
+fn only_needed(museum: Museum, tools: [Id], goals: [Id]) -> List<Id> {
   proved require would_run(museum, tools, goals)
   claim would_run(museum, result, goals)
   claim every id in result { tools.has(id) and is_needed(museum, result, id, goals) }

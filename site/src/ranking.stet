@@ -19,6 +19,9 @@ pub fn is_running_exhibit(entry: Item, started: Chain) -> Bool {
   entry.role is :exhibit(exhibit) and started.runs(exhibit.written_in)
 }
 
+// The exhibits that the second chain runs, and the first doesn't. It takes chains because its
+// callers have them already, and impact.stet's may differ by a loss or by a code that's imagined to
+// run. For a set of finds alone, `shortlist.revived_by` is quicker.
 pub fn revived(museum: Museum, before: Chain, after: Chain) -> List<Item> {
   museum.items.filter(
     entry => is_running_exhibit(entry, after) and not is_running_exhibit(entry, before)

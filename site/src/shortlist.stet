@@ -2,9 +2,7 @@
 import ./chain { Id, Part, can_run }
 import ./item { Item }
 import ./museum { Museum }
-import ./prospect { lost_parts }
 import ./ranking { Wanted, is_revived }
-import ./reach { Toolkit }
 import ./richest
 import ./search { Search, few_tools, most_tries }
 
@@ -70,21 +68,16 @@ pub fn sought(museum: Museum) -> List<Id> {
   museum.lost_tools().filter(tool => not tool.is_given_up).map(tool => tool.id)
 }
 
-pub fn running_with(museum: Museum, found: [Id]) -> Set<Id> {
-  claim every code: Id {
-    result.has(code) == can_run(museum.parts(found: found), code)
-  }
-
-  Toolkit(museum.parts(found: found)).running_codes()
-}
-
 // The exhibits that would run with `finds`, and wouldn't with just `earlier`.
+//
+// `ranking.revived` says the same of two chains. A plan tries many sets of finds and has no use for
+// their chains, so this takes the quicker way, and only works out which codes run.
 pub fn revived_by(museum: Museum, finds: [Id], earlier: [Id] = []) -> List<Item> {
   claim result == museum.items.filter(
     entry => is_revived(entry, museum.parts(found: earlier), museum.parts(found: finds))
   )
 
-  (before, after) = (running_with(museum, earlier), running_with(museum, finds))
+  (before, after) = (museum.running_with(earlier), museum.running_with(finds))
   museum.items.filter(
     entry => entry.role is :exhibit(it)
       and not before.has(it.written_in)
@@ -180,7 +173,7 @@ fn best_to_add(museum: Museum, start: [Id], most: Size, edit tries_left: Size?) 
   }
 
   ids = sought(museum)
-  lost = lost_parts(museum).filter(part => ids.has(part.id))
+  lost = museum.lost_parts().filter(part => ids.has(part.id))
   goals = revived_by(museum, ids, earlier: start).filter_map(exhibit => exhibit.written_in())
   search = Search(museum.parts(found: start), lost, goals)
   best = richest.within(search, most, edit tries_left).finds
@@ -191,7 +184,7 @@ fn best_to_add(museum: Museum, start: [Id], most: Size, edit tries_left: Size?) 
   best.map(tool => tool.id)
 }
 
-// Leaves out each tool that the rest can do without.
+// Leaves out each tool that the rest would revive as many without.
 fn without_spares(museum: Museum, tools: [Id]) -> List<Id> {
   claim result.size <= tools.size and every id in result { tools.has(id) }
   claim revives(museum, result) >= revives(museum, tools) and has_no_spare(museum, result)
