@@ -2,10 +2,46 @@
 import ./chain { Id }
 import ./item { Item }
 import ./museum { Museum }
+import ./shapes { fitted }
 import ./tower { Block, Gap }
 import ./wording { code }
 
-pub data Caption { title: Text, detail: Text }
+pub const arrow = "→"
+
+// How many ordinary letters fit across the narrowest block, at the sizes that drawing.css gives.
+const title_room = 18
+const detail_room = 28
+const foot_room = 29
+
+// The two lines at a block's top, in full.
+pub type Caption { title: Text, detail: Text }
+
+pub fn Caption.fitted_title(self) -> Text { fitted(@title, title_room) }
+
+// The detail is shortened as one line, so that a short name leaves its room to a long one. Only
+// then is it cut at its arrows, for each piece to be drawn in isolation. Otherwise two names that
+// go from right to left would change places, and the arrow would point at the wrong one.
+//
+// A detail with no arrow is one piece, and needs no case of its own. It may be a translator's too,
+// if its first name has taken all the room.
+pub fn Caption.detail_pieces(self) -> List<Text> {
+  contained(fitted(@detail, detail_room)).split_text(arrow).map(piece => Text(piece))
+}
+
+// A name could break out of its isolation with an isolate of its own, or by ending the paragraph,
+// so those characters go.
+fn contained(line: Str) -> Text {
+  var kept = ""
+  for letter in line.chars {
+    match letter {
+      '\u{2066}'..='\u{2069}' => continue
+      '\n' | '\r' | '\u{1c}'..='\u{1e}' | '\u{85}' | '\u{2029}' => kept.push(' ')
+      else => kept.push_char(letter)
+    }
+  }
+
+  kept
+}
 
 pub fn of_block(museum: Museum, block: Block) -> Caption {
   match block.piece {
@@ -18,26 +54,11 @@ pub fn of_block(museum: Museum, block: Block) -> Caption {
 
 fn purpose(museum: Museum, entry: Item) -> Text {
   match entry.role {
-    :translator(tool) => "{code(museum, tool.from)} → {code(museum, tool.to)}"
+    :translator(tool) => "{code(museum, tool.from)} {arrow} {code(museum, tool.to)}"
     :emulator(tool) => "imitates the {museum.item(tool.imitates).name}"
     :machine => "working machine"
     :exhibit(_) | :language => entry.kind().name
   }
-}
-
-// Each side is drawn in isolation, so that its direction can't affect the order. A name could break
-// out of that with an isolate of its own, or by ending the paragraph, so those characters go.
-pub fn sides_of_arrow(detail: Str) -> List<Text> {
-  var contained = ""
-  for letter in detail.chars {
-    match letter {
-      '\u{2066}'..='\u{2069}' => continue
-      '\n' | '\r' | '\u{1c}'..='\u{1e}' | '\u{85}' | '\u{2029}' => contained.push(' ')
-      else => contained.push_char(letter)
-    }
-  }
-
-  contained.split_text("→").map(side => Text(side))
 }
 
 fn of_gap(museum: Museum, gap: Gap, id: Id) -> Caption {
@@ -51,5 +72,5 @@ fn of_gap(museum: Museum, gap: Gap, id: Id) -> Caption {
 
 // A block's first foot is for the code that it's written in, and a second is for what it writes.
 pub fn of_foot(museum: Museum, at: Int, id: Id) -> Text {
-  "{if at == 0 { "written in" } else { "writes" }} {code(museum, id)}"
+  fitted("{if at == 0 { "written in" } else { "writes" }} {code(museum, id)}", foot_room)
 }

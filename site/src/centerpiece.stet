@@ -71,6 +71,10 @@ view LostButton(subject: Item) {
 }
 
 // The broken chain, and a tab for each way to mend it.
+//
+// A set of finds goes by its first tool, in the address and as the workbench's key. That's enough
+// to tell them apart, since either each set is a single tool of its own, or there's only one set.
+// The broken chain's tab has no tool.
 view Rescues(subject: Item, rescues: [List<Id>]) {
   live choices = [List<Id>()] + rescues
   live found = rescues.first_where(tools => tools.first() == address.supposed_find) else List<Id>()

@@ -4,7 +4,7 @@ import ./address
 import ./captions
 import ./chain { Id }
 import ./collection
-import ./shapes { fitted }
+import ./shapes
 import ./tower { Block, Foot, Tower, column_width }
 
 const margin = 22
@@ -62,11 +62,11 @@ view BlockShape(block: Block, step: Int?, reached: Int?) {
     on.keydown.enter={address.center(target(block))}
   >
     <path class="body" d={shapes.outline(block)}/>
-    <text class="title" x={middle} y={top + 33}>{fitted(caption.title, 18)}</text>
+    <text class="title" x={middle} y={top + 33}>{caption.fitted_title()}</text>
     <text class="detail" x={middle} y={top + 49}>
-      for at, side in captions.sides_of_arrow(fitted(caption.detail, 28)) key at {
-        if at > 0 { <tspan>"→"</tspan> }
-        <tspan>{side}</tspan>
+      for at, piece in caption.detail_pieces() key at {
+        if at > 0 { <tspan>{captions.arrow}</tspan> }
+        <tspan>{piece}</tspan>
       }
     </text>
     for at, foot in block.feet key at {
@@ -87,6 +87,6 @@ view BlockShape(block: Block, step: Int?, reached: Int?) {
 view FootBand(foot: Foot, label: Str) {
   <g style.--hue="{shapes.hue(foot.code)}">
     <path class="band" d={shapes.band(foot)}/>
-    <text class="foot" x={foot.x} y={shapes.sole(foot) - 6}>{fitted(label, 29)}</text>
+    <text class="foot" x={foot.x} y={shapes.sole(foot) - 6}>{label}</text>
   </g>
 }

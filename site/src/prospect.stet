@@ -133,7 +133,8 @@ fn only_needed(museum: Museum, tools: [Id], goals: [Id]) -> List<Id> {
   kept
 }
 
-// Each set of finds that's worth drawing a chain for.
+// Each set of finds that's worth drawing a chain for. No two begin with the same tool, which
+// `centerpiece.Rescues` relies on.
 pub fn Prospect.rescues(self) -> List<List<Id>> {
   match self {
     :any_of(tools) => tools.map(id => [id])

@@ -38,6 +38,8 @@ test "the advice on an exhibit holds when it's tried by hand" (blueprint: Bluepr
       expect tools == lost.filter(id => lights_up(museum, [id], code.id))
     }
 
+    // The page tells the sets apart by their first tools.
+    expect Set.of(outlook.rescues().map(finds => finds[0])).size == outlook.rescues().size
     for finds in outlook.rescues() {
       expect finds == lost.filter(id => finds.has(id)) and lights_up(museum, finds, code.id)
       for spare in finds {
