@@ -13,6 +13,10 @@
   --wall: #171614;
   --phosphor: #7df5ac;
   --amber: #ffc14d;
+
+  /* What each of those two glows on. */
+  --phosphor-glass: #123423;
+  --amber-glass: #33260c;
 }
 
 /* A name may have no spaces. Only `anywhere` lets a flex item or a cell be narrower than a word. */
@@ -27,6 +31,10 @@ html, body { background: var(--paper); overflow-wrap: anywhere }
 h2, h3 { font-family: var(--font-heading); letter-spacing: 0 }
 h2 { font-size: 1.45rem }
 h3 { font-size: 1.2rem }
+.screen-title { margin: 0; font-size: 2.2rem; line-height: 1.1 }
+
+/* A dialog that hangs from the top keeps its fields in place when a hint or a refusal appears. */
+.hanging { max-height: calc(100dvh - 3rem); margin-top: 1.5rem }
 
 .actions { display: flex; align-items: center; gap: .4rem; margin-inline-start: auto }
 
@@ -40,15 +48,7 @@ h3 { font-size: 1.2rem }
   padding: 1.25rem var(--margin) 4rem;
 }
 
-.catalogue { padding: 1rem 1.25rem; border: 1px solid var(--border); border-radius: var(--radius); background: var(--background) }
-.catalogue h2 { margin-bottom: .75rem; font-size: 2.2rem; line-height: 1.1 }
-.catalogue .badges { display: inline-flex; gap: .3rem }
-.catalogue td:has(.job) { min-width: 4rem }
-.catalogue td:has(.item-link) { min-width: 7.25rem }
-.archive { width: 33rem }
-
 /* A track that can shrink to nothing stops a name from widening the cell or the row that it's in. */
-.catalogue .job { display: grid; grid-template-columns: minmax(0, max-content); overflow-x: clip }
 .item-link { display: inline-grid; grid-template-columns: auto minmax(0, max-content); align-items: center; gap: .4rem; vertical-align: middle; color: inherit; font-weight: 500; text-decoration: none }
 .item-link:hover { text-decoration: underline }
 

@@ -35,7 +35,7 @@ pub view Catalogue() {
 
   <section class="catalogue">
     <title>"Catalogue · Getting Old Code Running"</title>
-    <h2>"Catalogue"</h2>
+    <h2 class="screen-title">"Catalogue"</h2>
     <DataTable table={@table} label="Catalogue">
       view cell(row, field) {
         entry = collection.current.get(row.id) else return

@@ -1,5 +1,4 @@
 header { display: flex; flex-wrap: wrap; align-items: center; gap: .4rem .8rem }
-h2 { margin: 0; font-size: 2.2rem; line-height: 1.1 }
 
 .actions { flex-wrap: wrap; justify-content: end }
 .kind { display: flex; align-items: center; gap: .3rem; color: var(--muted-foreground); font-size: .9rem }

@@ -32,7 +32,7 @@ pub view Centerpiece(subject: Item) {
 
 view Placard(subject: Item) {
   <header>
-    <h2>{subject.name}</h2>
+    <h2 class="screen-title">{subject.name}</h2>
     <span class="kind"><ItemIcon entry={subject}/>{subject.kind().label}</span>
     <StandingBadge entry={subject}/>
     <GivenUpBadge entry={subject}/>

@@ -36,7 +36,7 @@ circle { fill: #fffdf7; stroke: var(--ink) }
 
 /* The subject looks like a screen in the gallery, lit or dark. */
 .subject { --words: var(--phosphor) }
-.subject .body { fill: #123423 }
+.subject .body { fill: var(--phosphor-glass) }
 .subject .edge { stroke: light-dark(var(--ink), #8a8475) }
 .subject.stuck { --words: #d9d4c7 }
 .subject.stuck .body { fill: #34322e }

@@ -1,5 +1,4 @@
-/* It hangs from the top, so that its fields stay put when a hint appears. */
-.editor { width: 35rem; max-height: calc(100dvh - 3rem); margin-top: 1.5rem }
+.editor { width: 35rem }
 
 .segmented { display: flex; flex-wrap: wrap; width: 100% }
 .segmented button { flex: 1 0 auto }
@@ -8,7 +7,7 @@
 
 .emblems { display: flex; flex-wrap: wrap; gap: .25rem }
 .emblems span { width: 100% }
-.emblems [aria-pressed="true"] { background: #123423; color: var(--phosphor) }
+.emblems [aria-pressed="true"] { background: var(--phosphor-glass); color: var(--phosphor) }
 
 .hint { margin: 0; padding: .4rem .8rem; border-radius: var(--radius); background: var(--warning-soft) }
 .remove { margin-inline-end: auto }

@@ -39,7 +39,7 @@ view EntryDialog(start: EntryDraft) {
     await router.ask_before_leaving("Leave without saving this entry?")
   }
 
-  <dialog.AlertDialog class="editor" aria-labelledby="editor-title" on.close={dismiss()}>
+  <dialog.AlertDialog class="editor hanging" aria-labelledby="editor-title" on.close={dismiss()}>
     <EntryForm entry={edit @entry}/>
   </dialog.AlertDialog>
 }

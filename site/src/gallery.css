@@ -51,7 +51,7 @@ a[aria-current] { border-color: var(--amber) }
 .lit .screen { --glass: #0f3d26; border-color: #cfc6ae; color: var(--phosphor); box-shadow: 0 0 12px #5cf29a44 }
 .lit .screen::after { background: #12803f }
 .lit .screen :global(svg) { filter: drop-shadow(0 0 4px currentColor) }
-.promised .screen { --glass: #33260c; border-color: #7a6131; color: var(--amber) }
+.promised .screen { --glass: var(--amber-glass); border-color: #7a6131; color: var(--amber) }
 
 @media (width < 44rem) {
   .gallery { display: block; padding: 0 }

@@ -32,7 +32,7 @@ view MergeDialog(language: Item) {
     address.center(chosen)
   }
 
-  <dialog.AlertDialog class="merger" aria-labelledby="merger-title" on.close={close()}>
+  <dialog.AlertDialog class="merger hanging" aria-labelledby="merger-title" on.close={close()}>
     <form on.submit={merge()}>
       <h2 id="merger-title">"Merge {language.name}"</h2>
       <CodeField

@@ -1,9 +1,8 @@
 header, .allowance { display: flex; flex-wrap: wrap; align-items: center; justify-content: space-between; gap: .5rem .8rem }
-h2 { margin: 0; font-size: 2.2rem; line-height: 1.1 }
 h3 { margin: 1.5rem 0 .5rem }
 .summary { margin: .75rem 0; font-size: 1.1rem }
 
-ol, ul { margin: 0; padding: 0; list-style: none }
+ol { margin: 0; padding: 0; list-style: none }
 
 .finds { display: grid; gap: .5rem; margin-bottom: .75rem }
 .finds > li {
@@ -20,12 +19,9 @@ ol, ul { margin: 0; padding: 0; list-style: none }
 .finds > li::before { content: counter(find) "."; color: var(--muted-foreground); white-space: nowrap }
 .finds p { margin: 0 }
 .tool small { display: block }
-
-.chips { display: flex; flex-wrap: wrap; gap: .4rem }
-.chips :global(a) { padding: .25rem .7rem; border-radius: 1rem; background: var(--secondary) }
-.finds .chips :global(a) { background: #33260c; color: var(--amber) }
+.finds :global(.chips a) { background: var(--amber-glass); color: var(--amber) }
 
 @media (width < 44rem) {
   .finds > li { grid-template-columns: 1.2rem minmax(0, 1fr) }
-  .finds > li > * { grid-column: 2 }
+  .finds > li > :global(*) { grid-column: 2 }
 }

@@ -1,7 +1,7 @@
 // The screen that plans a search for several lost tools.
 import ./address
+import ./chips { Chips }
 import ./collection
-import ./item { Item }
 import ./labels { ItemLink }
 import ./plan { Row }
 import ./shortlist { largest_allowance }
@@ -13,7 +13,7 @@ pub live current = plan.of(collection.current, collection.shortlists[address.all
 pub view Planner() {
   <section class="planner">
     <title>"Search plan · Getting Old Code Running"</title>
-    <header><h2>"Search plan"</h2><AllowanceChoice/></header>
+    <header><h2 class="screen-title">"Search plan"</h2><AllowanceChoice/></header>
     <p class="summary" role="status">
       {wording.summary(@current, collection.running, collection.exhibits.size)}
     </p>
@@ -28,13 +28,13 @@ pub view Planner() {
     if not @current.left_for_others.is_empty() {
       <section class="others">
         <h3>"Other finds could revive"</h3>
-        <Exhibits exhibits={@current.left_for_others}/>
+        <Chips items={@current.left_for_others}/>
       </section>
     }
     if not @current.out_of_reach.is_empty() {
       <section class="out-of-reach">
         <h3>"Out of reach"</h3>
-        <Exhibits exhibits={@current.out_of_reach}/>
+        <Chips items={@current.out_of_reach}/>
       </section>
     }
   </section>
@@ -62,13 +62,7 @@ view Find(row: Row) {
     if row.adds.is_empty() {
       <p class="muted">"Needed for a later find."</p>
     } else {
-      <Exhibits exhibits={row.adds}/>
+      <Chips items={row.adds}/>
     }
   </li>
-}
-
-view Exhibits(exhibits: [Item]) {
-  <ul class="chips">
-    for exhibit in exhibits { <li><ItemLink entry={exhibit}/></li> }
-  </ul>
 }

@@ -166,6 +166,13 @@ test "an empty collection has nothing to search for" {
   expect summary(tab) == no_search and not tab.is_visible("Mark these as found")
 }
 
+test "on a phone, a row's exhibits go under its tool" {
+  tab = open_tab("/?show=plan&allowance=1")
+  tab.resize(390, 800)
+  (tool, exhibits) = (tab.bounding_box(css(".finds .tool")), tab.bounding_box(css(".finds .chips")))
+  expect exhibits.x == tool.x and exhibits.y > tool.y
+}
+
 test "the plan fits a phone, even with the longest names" {
   tab = open_tab("/?show=plan&allowance=6")
   tab.resize(390, 800)

@@ -1,6 +1,7 @@
 // The two lists under a chain: what the centered item needs, and what hangs on it.
 import ./address
 import ./chain { Id }
+import ./chips { Chips }
 import ./collection
 import ./impact
 import ./item { Item }
@@ -42,11 +43,7 @@ view Effect(subject: Item) {
       if @effect.question.is_gain() { "What it would bring back" } else { "What it keeps alive" }
     </h3>
     <p>{wording.consequence(collection.current, subject, @effect)}</p>
-    <ul class="exhibits chips">
-      for exhibit in @effect.exhibits {
-        <li><ItemLink entry={exhibit} supposing={@supposing}/></li>
-      }
-    </ul>
+    <Chips class="exhibits" items={@effect.exhibits} supposing={@supposing}/>
     if not @effect.others.is_empty() {
       <p class="muted">
         if @effect.question.is_gain() {
@@ -55,11 +52,7 @@ view Effect(subject: Item) {
           "These would fall out of use:"
         }
       </p>
-      <ul class="others chips">
-        for other in @effect.others {
-          <li><ItemLink entry={other} supposing={@supposing}/></li>
-        }
-      </ul>
+      <Chips class="others" items={@effect.others} supposing={@supposing}/>
     }
   </section>
 }

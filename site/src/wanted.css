@@ -26,4 +26,4 @@ a > small { color: var(--muted-foreground) }
 .scoreless .score { color: var(--muted-foreground) }
 
 .revives { display: flex; flex-wrap: wrap; gap: 0 .25rem }
-.revives span { display: grid; margin-top: .3rem; padding: .2rem .4rem; border-radius: 5px; background: #33260c; color: var(--amber) }
+.revives span { display: grid; margin-top: .3rem; padding: .2rem .4rem; border-radius: 5px; background: var(--amber-glass); color: var(--amber) }

@@ -1,0 +1,1 @@
+.archive { width: 33rem }
