@@ -44,6 +44,25 @@ test "each tab draws the chain with its own find, and changes no score" {
   expect tab.count(css(".block.lost")) == 0
 }
 
+test "README.md's example runs as shown" {
+  tab = open_tab("/")
+  expect tally(tab) == "4 of 12"
+  tab.click("Star Almanac, dark")
+  expect tab.is_visible("It can't be run today. Finding Clockwork Ghost would put that right.")
+  expect tab.texts(css(".block.gap :is(.title, .detail)")) == ["Orrery", "none still works"]
+
+  tab.click("With Clockwork Ghost")
+  expect tab.texts(css(".block.lost .title")) == ["Clockwork Ghost"]
+  tab.click("Watch it build")
+  expect tab.texts(css(".block:not(.ahead) .title")) == ["Lantern 9"]
+
+  tab.click("Mark Clockwork Ghost as found")
+  expect tab.is_visible("Star Almanac, Tartan Maker, Love Letters and Evensong came back to life.")
+  expect tally(tab) == "8 of 12"
+  tab.click("Undo")
+  expect tally(tab) == "4 of 12"
+}
+
 test "finds that only work together share a tab" {
   tab = open_tab(address_of("Harbor Payroll"))
   tab.click("With Reckoner and Sheepskin")
